@@ -1,0 +1,18 @@
+# Notes
+
+## Open questions about the spec
+- **How do two switches back up and confirm?** The package takes four inputs, and the controller
+  maps breaths to them, such as a long sip to back up and a long puff to confirm. Neither counts
+  toward a tree's effort: every phrase takes one confirmation, and no rate of mistakes is given.
+- **May the package decide which switch means "earlier"?** It doesn't. The caller says, and it's the
+  same at every prompt, so that new counts never reverse a player's habits.
+- **Is the list in dictionary order?** It needn't be. Any order is kept, and labels work for both.
+
+## Rules that must always hold
+1. My phrases stay in the order that I gave.
+2. No other tree that keeps that order would cost me less effort in all.
+3. I can reach every phrase, even one that I've never used.
+4. Backing up gives me exactly the prompt that I had before.
+5. Nothing is sent until I confirm it, and what's sent is what I was shown.
+6. A shortened label never points me to the wrong side.
+7. Damaged bytes never crash or hang my controller.
