@@ -32,3 +32,25 @@ pub fn best_of_all_trees(counts: [u32], earlier: Int, later: Int) -> Score {
   scores = all_trees(counts.size, earlier, later).map(efforts => score(efforts, counts))
   scores.min() else panic("there's always a tree")
 }
+
+// The plain dynamic program, which tries every split of every range.
+pub fn best_of_all_splits(counts: [u32], earlier: Int, later: Int) -> Score {
+  var best = List.filled(counts.size, List.filled(counts.size + 1, (i128(0), i128(0))))
+  for end in 2..=counts.size {
+    for first in reverse 0..end - 1 {
+      var uses_before = i128(0), uses_after = counts[first..end].sum(count => i128(count))
+      for split in first + 1..end {
+        uses_before += counts[split - 1]
+        uses_after -= counts[split - 1]
+        (left, right) = (best[first][split], best[split][end])
+        weighted = left.0 + right.0 + uses_before * earlier + uses_after * later
+        once_each = left.1 + right.1 + (split - first) * earlier + (end - split) * later
+        if split == first + 1 or (weighted, once_each) < best[first][end] {
+          best[first][end] = (weighted, once_each)
+        }
+      }
+    }
+  }
+
+  best[0][counts.size]
+}

@@ -1,4 +1,14 @@
 // Finds the order-keeping tree that takes the least effort, by dynamic programming.
+//
+// The best tree for a range of phrases joins the best trees for the two sides of some split. Trying
+// every split of every range takes cubic time, and two facts make it quadratic.
+//
+// - A range's best split never moves earlier when either end of the range moves later. That's
+//   Knuth's rule. It survives unequal costs because each side always has the same switch, so what
+//   a split adds is a sum of separate terms for `first`, `split` and `end`. Ties go to the
+//   earliest.
+// - So a range that starts inside the earlier side of the best tree for 0..end, and reaches `end`,
+//   is in no best tree of a longer list either. It isn't worked out, and its memory is freed.
 
 // What one use of a switch costs, in any unit, such as milliseconds. Only the ratio matters.
 pub type Effort = Int where 1 <= it <= 65_535
@@ -14,14 +24,19 @@ pub const max_phrases = 65_535
 
 // Returns the forks of the best tree. Each is followed by those on its earlier side, and then by
 // those on its later side.
-pub fn best_tree(counts: [u32], costs: Costs) -> List<Fork> {
-  require 1 <= counts.size <= max_phrases
+//
+// The table is filled `band_size` columns at a time, so that a row is fetched from memory once for
+// them all. That only affects the speed.
+pub fn best_tree(counts: [u32], costs: Costs, band_size: Size = 64) -> List<Fork> {
+  require 1 <= counts.size <= max_phrases, band_size >= 1
+  tested claim result.size == counts.size - 1
+  tested claim every fork in result { fork.first < fork.split < fork.end <= counts.size }
 
-  splits = best_splits(running_weights(counts), costs)
+  rows = fill_rows(running_weights(counts), costs, band_size)
   var forks = List<Fork>(), pending: List<(Size, Size)> = [(0, counts.size)]
   while pending.pop() is some((first, end)) {
     if end - first == 1 { continue }
-    split = splits[first][end]
+    split = Size(rows[first].splits[end - first - 2])
     forks.push(Fork { first, split, end })
     pending.extend([(split, end), (first, split)])
   }
@@ -53,24 +68,86 @@ fn running_weights(counts: [u32]) -> List<i128> {
   before
 }
 
-fn best_splits(before: [i128], costs: Costs) -> List<List<Size>> {
-  var splits = List.filled(before.size, List.filled(before.size, Size(0)))
-  var efforts = List.filled(before.size, List.filled(before.size, i128(0)))
-  for end in 2..before.size {
-    for first in reverse 0..end - 1 {
-      efforts[first][end] = i128.max_value()
-      for split in first + 1..end {
-        effort = efforts[first][split]
-          + (before[split] - before[first]) * costs.earlier
-          + efforts[split][end]
-          + (before[end] - before[split]) * costs.later
-        if effort < efforts[first][end] {
-          efforts[first][end] = effort
-          splits[first][end] = split
-        }
-      }
+// What's known of the ranges that start at one phrase, from the shortest to the longest.
+type Row {
+  // The best split of each range of two or more phrases.
+  splits: List<u16> = [],
+  // Each range's effort as a fork's earlier side, counting the press that chooses it. Those that
+  // are too short to be chosen again are dropped from time to time.
+  as_earlier: List<i128> = [],
+}
+
+// What's known of the ranges that share an end.
+type Column {
+  // The best split of the longest range so far.
+  split: Size,
+  // Item i is the effort of i..end as a fork's later side, counting the press that chooses it.
+  as_later: List<i128>,
+}
+
+// The effort of pressing each switch once for every use of the phrases before some position.
+data Presses { earlier: i128, later: i128 }
+
+fn fill_rows(weights: [i128], costs: Costs, band_size: Size) -> List<Row> {
+  before =
+    weights.map(weight => Presses { earlier: weight * costs.earlier, later: weight * costs.later })
+  size = weights.size - 1
+  var rows = List.filled(size, Row {})
+  var columns = List.filled(band_size, Column { split: 0, as_later: List.filled(size, i128(0)) })
+
+  // The rows in 1..finished are in no longer list's best tree.
+  var finished: Size = 1
+  for from_end in 1..=size by band_size {
+    last_end = min(from_end + band_size - 1, size)
+    edit band = columns[..last_end - from_end + 1]
+    for first in reverse finished..last_end { rows[first].grow(first, from_end, edit band, before) }
+    rows[0].grow(0, from_end, edit band, before)
+
+    while finished < band[band.size - 1].split {
+      rows[finished].as_earlier = []
+      finished += 1
     }
   }
 
-  splits
+  rows
+}
+
+// Adds the ranges from `first` to each end in the band, whose first column is for `from_end`.
+fn Row.grow(edit self, first: Size, from_end: Size, edit band: [Column], before: [Presses]) {
+  start = before[first]
+  var earliest: Size = @splits.last() else first + 1
+  for end in max(from_end, first + 1)..from_end + band.size {
+    edit column = band[end - from_end]
+    var least = i128(0)
+    if end == first + 1 {
+      column.split = first
+    } else {
+      later_sides = column.as_later[earliest..column.split + 1]
+      (best, effort) = least_sum(@as_earlier.last_items(end - earliest), later_sides)
+      least = effort
+      earliest += best
+      column.split = earliest
+      @splits.push(u16(earliest))
+    }
+
+    @as_earlier.push(least + before[end].earlier - start.earlier)
+    column.as_later[first] = least + before[end].later - start.later
+  }
+
+  // Waiting for a quarter to be useless keeps the copying to a constant for each range.
+  useless = @as_earlier.size - (from_end + band.size - earliest)
+  if 4 * useless > @as_earlier.size { @as_earlier.remove_range(0, useless) }
+}
+
+// Returns the first position at which the two sides have their least sum, and that sum.
+inline fn least_sum(earlier_sides: [i128], later_sides: [i128]) -> (Size, i128) {
+  require 1 <= later_sides.size <= earlier_sides.size
+
+  var best: Size = 0, least = earlier_sides[0] + later_sides[0]
+  for at in 1..later_sides.size {
+    sum = earlier_sides[at] + later_sides[at]
+    if sum < least { (best, least) = (at, sum) }
+  }
+
+  (best, least)
 }

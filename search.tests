@@ -1,7 +1,8 @@
+import random
 import ./models
 
-fn score_of(counts: [u32], costs: Costs) -> models.Score {
-  forks = best_tree(counts, costs)
+fn score_of(counts: [u32], costs: Costs, band_size: Size = 3) -> models.Score {
+  forks = best_tree(counts, costs, band_size)
   var efforts = List.filled(counts.size, 0)
   for fork in forks {
     for at in fork.first..fork.split { efforts[at] += costs.earlier }
@@ -47,4 +48,40 @@ test "no other tree is better, for every five counts from 0 to 2" {
     counts = List.filled_by(5, at => u32(digits / 3.pow(at) % 3))
     expect score_of(counts, costs) == models.best_of_all_trees(counts, costs.earlier, costs.later)
   }
+}
+
+type BandSize = Int where 1 <= it <= 9
+
+test "skipping splits and ranges loses nothing" (
+  first: u32,
+  rest: List<u32>,
+  costs: Costs,
+  band_size: BandSize,
+) {
+  var counts: List<u32> = [first]
+  counts.extend(rest.first_items(24))
+  expect score_of(counts, costs, band_size)
+    == models.best_of_all_splits(counts, costs.earlier, costs.later)
+}
+
+type Usage = even | mostly_unused | lopsided | rising | falling | largest
+
+test "skipping loses nothing in a list that spans many bands" {
+  usage = each(Usage.all)
+  (earlier, later) = each((2, 5), (3, 1), (1, 65_535), (65_535, 65_534))
+  var rng = random.new(earlier), counts = List<u32>()
+  for at in 0..70 {
+    counts.push(match usage {
+      :even => u32(rng.below(100))
+      :mostly_unused => if rng.below(10) == 0 { 1 } else { 0 }
+      :lopsided => u32(1 << rng.below(32))
+      :rising => u32(1 << (at / 3))
+      :falling => u32(1 << (30 - at / 3))
+      :largest => u32.max_value()
+    })
+  }
+
+  costs = Costs { earlier, later }
+  expect score_of(counts, costs) == models.best_of_all_splits(counts, earlier, later)
+  expect best_tree(counts, costs) == best_tree(counts, costs, band_size: 3)
 }
