@@ -22,13 +22,14 @@ pub data Fork { first: Size, split: Size, end: Size }
 // The packed format counts phrases in 16 bits.
 pub const max_phrases = 65_535
 
+// The table is filled several columns at a time, so that a row is fetched from memory once for them
+// all. How many only affects the speed.
+type BandSize = Int where 1 <= it <= 64
+
 // Returns the forks of the best tree. Each is followed by those on its earlier side, and then by
 // those on its later side.
-//
-// The table is filled `band_size` columns at a time, so that a row is fetched from memory once for
-// them all. That only affects the speed.
-pub fn best_tree(counts: [u32], costs: Costs, band_size: Size = 64) -> List<Fork> {
-  require 1 <= counts.size <= max_phrases, band_size >= 1
+pub fn best_tree(counts: [u32], costs: Costs, band_size: BandSize = 64) -> List<Fork> {
+  require 1 <= counts.size <= max_phrases
   tested claim result.size == counts.size - 1
   tested claim every fork in result { fork.first < fork.split < fork.end <= counts.size }
 
@@ -88,7 +89,7 @@ type Column {
 // The effort of pressing each switch once for every use of the phrases before some position.
 data Presses { earlier: i128, later: i128 }
 
-fn fill_rows(weights: [i128], costs: Costs, band_size: Size) -> List<Row> {
+fn fill_rows(weights: [i128], costs: Costs, band_size: BandSize) -> List<Row> {
   before =
     weights.map(weight => Presses { earlier: weight * costs.earlier, later: weight * costs.later })
   size = weights.size - 1

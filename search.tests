@@ -1,7 +1,7 @@
 import random
 import ./models
 
-fn score_of(counts: [u32], costs: Costs, band_size: Size = 3) -> models.Score {
+fn score_of(counts: [u32], costs: Costs, band_size: BandSize = 3) -> models.Score {
   forks = best_tree(counts, costs, band_size)
   var efforts = List.filled(counts.size, 0)
   for fork in forks {
@@ -50,13 +50,13 @@ test "no other tree is better, for every five counts from 0 to 2" {
   }
 }
 
-type BandSize = Int where 1 <= it <= 9
+type NarrowBand = Int where 1 <= it <= 9
 
 test "skipping splits and ranges loses nothing" (
   first: u32,
   rest: List<u32>,
   costs: Costs,
-  band_size: BandSize,
+  band_size: NarrowBand,
 ) {
   var counts: List<u32> = [first]
   counts.extend(rest.first_items(24))
