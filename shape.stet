@@ -52,7 +52,8 @@ pub fn Shape.child(self, fork: Node, side: Side) -> Node {
   fork.side(@split(fork), side)
 }
 
-fn Node.side(self, split: Size, side: Side) -> Node {
+// The same, for a caller that already has the split.
+pub fn Node.side(self, split: Size, side: Side) -> Node {
   proved require @first < split < @end and @at + 2 * (@end - @first) <= 1 << 56
 
   match side {
