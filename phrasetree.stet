@@ -2,7 +2,46 @@
 
 pub module
 
+import ./pack
 import ./search
 
 pub type Effort = search.Effort
 pub type Costs = search.Costs
+
+pub const max_phrases = search.max_phrases
+
+pub data Phrase { text: Text, uses: u32 }
+
+pub data Packed {
+  // All that a controller needs.
+  bytes: List<u8>,
+  // The sum, over the phrases, of each one's uses times the cost of the choices that reach it.
+  total_effort: i128,
+}
+
+pub type BuildError = no_phrases | too_many_phrases(Size)
+
+BuildError is Shown {
+  fn text(self) -> Text {
+    match self {
+      :no_phrases => "a tree needs at least one phrase"
+      :too_many_phrases(count) => "there are {count} phrases, and a tree holds {max_phrases}"
+    }
+  }
+}
+
+// Finds and packs the tree of least total effort that keeps the phrases in their order. Its time
+// and memory grow with the square of their number.
+pub fn build(phrases: [Phrase], costs: Costs) -> Packed fails BuildError {
+  claim succeeds == (1 <= phrases.size <= 65_535)
+
+  if phrases.is_empty() { fail :no_phrases }
+  if phrases.size > max_phrases { fail :too_many_phrases(phrases.size) }
+
+  counts = phrases.map(phrase => phrase.uses)
+  forks = search.best_tree(counts, costs)
+  Packed {
+    bytes: pack.pack(phrases.map(phrase => phrase.text[..]), forks),
+    total_effort: search.total_effort(forks, counts, costs),
+  }
+}

@@ -1,0 +1,59 @@
+// Where each part of a packed tree goes. Numbers and bits are stored lowest first.
+//
+//   3 bytes   "PT", and the version, which is 1
+//   2 bytes   the number of phrases, n
+//   1 byte    the width in bits of an entry's `text_end`
+//   1 byte    the width in bits of an entry's `label_size`
+//   shape     2n - 1 bits, as shape.stet describes, padded to a whole byte
+//   entries   a `text_end` and a `label_size` for each phrase, padded to a whole byte at the end
+//   text      the phrases in UTF-8, with nothing between them
+//   4 bytes   the CRC-32 of all the rest
+//
+// Exactly one fork splits just before each phrase but the first, and its label is the start of that
+// phrase. So a label needs no text of its own.
+
+must not panic
+
+pub const signature: [u8; 3] = ['P', 'T', 1]
+pub const header_size = 7
+pub const checksum_size = 4
+
+// Any size fits in this many bits, and one 64-bit load reads such a field wherever it starts.
+pub type Width = Int where 0 <= it <= 57
+
+pub data Header { size: u16, end_width: Width, label_width: Width }
+
+// Returns none if a width is impossible.
+pub fn Header.read(bytes: [u8]) -> Header? {
+  require bytes.size >= header_size
+
+  Header {
+    size: bytes.load_le16(3),
+    end_width: try Width.of(bytes[5]),
+    label_width: try Width.of(bytes[6]),
+  }
+}
+
+pub fn Header.write(self, edit bytes: List<u8>) {
+  bytes.extend(signature)
+  bytes.put_le16(@size)
+  bytes.extend([u8(@end_width), u8(@label_width)])
+}
+
+pub fn Header.shape_size(self) -> Size { (2 * Int(@size) + 6) / 8 }
+
+pub fn Header.entries_size(self) -> Size { (@text_end_at(@size) + 7) / 8 }
+
+// These two count bits from the start of the entries.
+pub fn Header.text_end_at(self, position: u16) -> Size {
+  Int(position) * (@end_width + @label_width)
+}
+
+pub fn Header.label_size_at(self, position: u16) -> Size { @text_end_at(position) + @end_width }
+
+// Returns none if the field isn't all there.
+pub fn read_field(bytes: [u8], at: Size, width: Width) -> Int? {
+  if at + width > 8 * bytes.size { return none }
+  word = bytes[at / 8..].load_le64_padded()
+  Int((word >> (at % 8)) & ((u64(1) << width) - 1))
+}
