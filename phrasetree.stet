@@ -4,9 +4,12 @@ pub module
 
 import ./pack
 import ./search
+import ./tree
 
 pub type Effort = search.Effort
 pub type Costs = search.Costs
+pub type Tree = tree.Tree
+pub type OpenError = tree.OpenError
 
 pub const max_phrases = search.max_phrases
 
