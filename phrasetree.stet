@@ -3,6 +3,7 @@
 pub module
 
 import ./pack
+import ./picker
 import ./search
 import ./tree
 
@@ -10,6 +11,12 @@ pub type Effort = search.Effort
 pub type Costs = search.Costs
 pub type Tree = tree.Tree
 pub type OpenError = tree.OpenError
+pub type Picker = picker.Picker
+pub type Input = picker.Input
+pub type Prompt = picker.Prompt
+pub type Choice = picker.Choice
+pub type Pick = picker.Pick
+pub type Outcome = picker.Outcome
 
 pub const max_phrases = search.max_phrases
 

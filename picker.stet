@@ -1,0 +1,87 @@
+// Steps through a packed tree, one press at a time.
+
+must not panic
+
+import ./cursor { Cursor }
+import ./tree { Tree }
+
+pub type Input = earlier | later | back | confirm
+
+pub type Prompt = choose(Choice) | confirm(Pick)
+
+// Asks whether the player wants one of the phrases at first..split, or one of those at split..end.
+pub data Choice {
+  // The later side starts at the first of these phrases that begins with the label, or, if the
+  // label isn't shortened, at the one that equals it.
+  label: Str,
+  is_shortened: Bool,
+  first: Size,
+  split: Size,
+  end: Size,
+}
+
+// A phrase, and its position in the list.
+pub data Pick { position: Size, text: Str }
+
+pub type Outcome = moved | ignored | send(Pick)
+
+pub type Picker { pub readonly tree: Tree, cursor: Cursor }
+  claim @cursor.shape.size == @tree.size()
+
+pub fn Picker.new(take tree: Tree) -> Picker {
+  claim result.is_at_start() and identical(result.tree, tree)
+  claim never allocates
+
+  Picker { tree, cursor: Cursor.new(tree.shape) }
+}
+
+pub fn Picker.is_at_start(self) -> Bool { @cursor.is_at_root() }
+
+pub fn Picker.prompt(self) -> Prompt {
+  claim match result {
+    :choose(choice) => choice.first < choice.split < choice.end <= @tree.size()
+    :confirm(pick) => pick.position < @tree.size() and pick.text == @tree.phrase(pick.position)
+  }
+
+  claim never allocates
+  claim terminates
+
+  node = @cursor.node
+  if not node.is_fork() {
+    return :confirm(Pick { position: node.first, text: @tree.phrase(node.first) })
+  }
+
+  split = @cursor.shape.split(node)
+  label = @tree.label(split)
+  is_shortened = label.size < @tree.phrase(split).size
+  :choose(Choice { label, is_shortened, first: node.first, split, end: node.end })
+}
+
+// An input that means nothing at this prompt is ignored, so one breath too many does no harm. After
+// a phrase is sent, the picker is back at the start.
+pub fn Picker.press(edit self, input: Input) -> Outcome {
+  spec shown = (old self).prompt()
+
+  // A phrase is sent just when it's confirmed, and it's the one that was shown.
+  claim (result is :send(_)) == (input == :confirm and shown is :confirm(_))
+  claim if result is :send(pick) { shown == :confirm(pick) and @is_at_start() }
+
+  claim if result is :ignored { identical(self, old self) }
+  claim identical(@tree, old @tree)
+  claim never allocates
+  claim terminates
+
+  node = @cursor.node
+  match input {
+    :earlier if node.is_fork() => @cursor.go(:earlier)
+    :later if node.is_fork() => @cursor.go(:later)
+    :back if not @is_at_start() => @cursor.back_up()
+    :confirm if not node.is_fork() => {
+      @cursor = Cursor.new(@tree.shape)
+      return :send(Pick { position: node.first, text: @tree.phrase(node.first) })
+    }
+    else => return :ignored
+  }
+
+  :moved
+}

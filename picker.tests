@@ -1,0 +1,70 @@
+import ./phrasetree { Costs, Phrase }
+
+fn packed(texts: [Text]) -> List<u8> {
+  phrases = texts.map(text => Phrase { text, uses: if text == "go" { 9 } else { 0 } })
+  phrasetree.build(phrases, Costs { earlier: 1, later: 2 }).bytes
+}
+
+test "a player picks a phrase, after a wrong turn" {
+  bytes = packed(["go", "heal", "help"])
+  var picker = Picker.new(Tree.open(bytes))
+  start = Prompt.choose(Choice { label: "h", is_shortened: true, first: 0, split: 1, end: 3 })
+  expect picker.prompt() == start
+  expect picker.press(:earlier) == :moved
+  expect picker.prompt() == :confirm(Pick { position: 0, text: "go" })
+  expect picker.press(:back) == :moved
+  expect picker.prompt() == start
+
+  expect picker.press(:later) == :moved
+  expect picker.prompt()
+    == :choose(Choice { label: "hel", is_shortened: true, first: 1, split: 2, end: 3 })
+  expect picker.press(:later) == :moved
+  expect picker.press(:confirm) == :send(Pick { position: 2, text: "help" })
+  expect picker.prompt() == start
+}
+
+test "stray breaths send nothing, and lose nothing" {
+  bytes = packed(["go", "heal"])
+  var picker = Picker.new(Tree.open(bytes))
+  expect picker.press(:back) == :ignored
+  expect picker.press(:confirm) == :ignored
+  expect picker.press(:later) == :moved
+  expect picker.press(:later) == :ignored
+  expect picker.press(:earlier) == :ignored
+  expect picker.press(:confirm) == :send(Pick { position: 1, text: "heal" })
+  expect picker.press(:confirm) == :ignored
+}
+
+test "a lone phrase still has to be confirmed" {
+  bytes = packed(["go"])
+  var picker = Picker.new(Tree.open(bytes))
+  expect picker.press(each(:earlier, :later, :back)) == :ignored
+  expect picker.press(:confirm) == :send(Pick { position: 0, text: "go" })
+}
+
+test "a label says when it's a whole phrase" {
+  bytes = packed(["go left", "go"])
+  prompt = Picker.new(Tree.open(bytes)).prompt()
+  expect prompt == :choose(Choice { label: "go", is_shortened: false, first: 0, split: 1, end: 2 })
+}
+
+test "it acts like a stack of prompts" (texts: List<Text>, inputs: List<Input>) {
+  bytes = packed(texts + ["go"])
+  var picker = Picker.new(Tree.open(bytes)), history = List<Prompt>()
+  start = picker.prompt()
+  for input in inputs {
+    shown = picker.prompt()
+    outcome = picker.press(input)
+    if input is :earlier | :later and shown is :choose(_) {
+      expect outcome == :moved
+      history.push(shown)
+    } else if input is :back and history.pop() is some(previous) {
+      expect outcome == :moved and picker.prompt() == previous
+    } else if input is :confirm and shown is :confirm(pick) {
+      expect outcome == :send(pick) and picker.prompt() == start
+      history.clear()
+    } else {
+      expect outcome == :ignored and picker.prompt() == shown
+    }
+  }
+}
