@@ -1,0 +1,70 @@
+// Times a build, and the presses that send each phrase. Its arguments are the number of phrases,
+// and optionally one kind of usage.
+
+import phrasetree { Costs, Phrase, Picker, Tree }
+import random
+
+// A list that starts with a huge count is the search's worst case, as no range can be skipped.
+type Usage = zipf | never_used | first_is_huge
+
+const verbs = ["attack", "defend", "heal", "move to", "regroup at", "scout", "watch"]
+const places = ["bridge", "east gate", "harbor", "north tower", "ridge"]
+
+fn make_phrases(size: Size, usage: Usage) -> List<Phrase> {
+  var rng = random.new(1), phrases = List<Phrase>()
+  for at in 0..size {
+    uses = match usage {
+      :zipf => 100_000 / (1 + rng.below(size))
+      :never_used => 0
+      :first_is_huge => if at == 0 { 4_000_000_000 } else { rng.below(100) }
+    }
+
+    text = "{verbs[at * verbs.size / size]} {places[rng.below(places.size)]} {at}"
+    phrases.push(Phrase { text, uses: u32(uses) })
+  }
+
+  phrases
+}
+
+// Makes each choice, undoes it and makes it again. Returns the number of presses.
+fn send_all(tree: Tree) -> Int {
+  var picker = Picker.new(tree), presses = 0
+  for position in 0..tree.size() {
+    while picker.prompt() is :choose(choice) {
+      side: phrasetree.Input = if position < choice.split { :earlier } else { :later }
+      for input in [side, :back, side] { _ = picker.press(input) }
+      presses += 3
+    }
+
+    :send(pick) = picker.press(:confirm) else panic("nothing was sent")
+    if pick.position != position { panic("the wrong phrase was sent") }
+    presses += 1
+  }
+
+  presses
+}
+
+fn main() -> u8 {
+  size = Size.of(Env.args().first()?.to_int() else -1) else {
+    Log.line("usage: bench NUMBER_OF_PHRASES [zipf | never_used | first_is_huge]")
+    return 2
+  }
+
+  for usage in Usage.all {
+    if Env.args().get(1) is some(only) and only != usage.name { continue }
+    phrases = make_phrases(size, usage)
+    started = Clock.monotonic()
+    bytes = phrasetree.build(phrases, Costs { earlier: 2, later: 5 }).bytes
+    built = Clock.monotonic()
+    tree = Tree.open(bytes)
+    opened = Clock.monotonic()
+    presses = send_all(tree)
+    press_ns = (Clock.monotonic() - opened).micros() * 1000 / presses
+
+    text_size = phrases.sum(phrase => phrase.text.size)
+    Console.print("{usage}: {text_size} bytes of text, and {bytes.size - text_size} more")
+    Console.print("  build {built - started}, open {opened - built}, a press {press_ns} ns")
+  }
+
+  0
+}
