@@ -36,7 +36,6 @@ pub fn send_phrase(edit picker: Picker, position: Size) -> Outcome {
   spec var first = 0
   spec var end = picker.tree.size()
   while picker.prompt() is :choose(choice) {
-    invariant identical(picker.tree, (old picker).tree)
     invariant offers(picker.prompt(), first, end) and first <= position < end
     decreases end - first
 

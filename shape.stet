@@ -39,6 +39,8 @@ pub fn Shape.split(self, fork: Node) -> Size {
   claim fork.first < result < fork.end
   claim @has(fork.side(result, :earlier)) and @has(fork.side(result, :later))
 
+  // The fork's bit raises the height, and it's back down before the subtree's last bit. So the
+  // earlier side ends in between.
   prove height(@bits, fork.at + 1) == height(@bits, fork.at) + 1
   prove height(@bits, fork.at + 2 * (fork.end - fork.first) - 2) == height(@bits, fork.at)
   later_at = skip_subtree(@bits, fork.at + 1) else never
@@ -52,7 +54,7 @@ pub fn Shape.child(self, fork: Node, side: Side) -> Node {
   fork.side(@split(fork), side)
 }
 
-// The same, for a caller that already has the split.
+// Like `Shape.child`, for a caller that already has the split.
 pub fn Node.side(self, split: Size, side: Side) -> Node {
   proved require @first < split < @end and @at + 2 * (@end - @first) <= 1 << 56
 
@@ -74,7 +76,6 @@ fn skip_subtree(bits: [u8], from: Size) -> Size? {
   while at < 8 * bits.size {
     invariant from <= at and 1 <= unfinished <= at - from + 1
     invariant unfinished == height(bits, at) - height(bits, from) + 1
-    invariant stays_open(bits, from, at + 1)
 
     byte = bits[at / 8]
     if at % 8 == 0 and unfinished + strides[byte].lowest > 0 {
@@ -138,6 +139,7 @@ spec fn is_subtree(bits: [u8], from: Int, to: Int) -> Bool {
     and height(bits, to) == height(bits, from) - 1
 }
 
+// Whether the node's bits are a whole subtree, with as many phrases as the node says.
 pub spec fn Shape.has(self, node: Node) -> Bool {
   node.first < node.end <= @size
     and is_subtree(@bits, node.at, node.at + 2 * (node.end - node.first) - 1)
@@ -153,20 +155,11 @@ proof fn stride_is_right(bits: [u8], index: Int) {
   table_is_right(bits[index])
   prove every at in 8 * index..=8 * index + 8 {
     height(bits, at) == height(bits, 8 * index) + rise_before(bits[index], at - 8 * index)
-  } by {
-    height_in_byte(bits, index, at - 8 * index)
   }
 }
 
 spec fn rise_before(byte: u8, bit: Int) -> Int {
   if 1 <= bit <= 8 { rise_before(byte, bit - 1) + rise_of(byte, bit - 1) } else { 0 }
-}
-
-proof fn height_in_byte(bits: [u8], index: Int, bit: Int) {
-  require 0 <= index < bits.size, 0 <= bit <= 8
-  claim height(bits, 8 * index + bit) == height(bits, 8 * index) + rise_before(bits[index], bit)
-
-  if bit > 0 { height_in_byte(bits, index, bit - 1) }
 }
 
 proof fn table_is_right(byte: u8) {
