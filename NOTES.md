@@ -16,3 +16,16 @@
 5. Nothing is sent until I confirm it, and what's sent is what I was shown.
 6. A shortened label never points me to the wrong side.
 7. Damaged bytes never crash or hang my controller.
+
+## Other rules
+- Of the trees with the least weighted effort, it picks one with the least effort to reach every
+  phrase once. So unused phrases are no deeper in all than they have to be. Ties after that go to
+  the earliest split, and the same input always gives the same bytes.
+- After a phrase is sent, the picker is back at the first prompt, and backing up doesn't unsend it.
+- An input that means nothing is ignored: backing up at the first prompt, confirming at a choice, or
+  choosing at a confirmation.
+- A list of one phrase has no choices, but the phrase still has to be confirmed.
+- Phrases are stored exactly as given, even if they're empty or repeated. A label can't tell repeats
+  apart, but the positions in a prompt and in a sent phrase do.
+- A label never stops inside a character that a person sees, or at a space that has more after it.
+  Case and accents alone never set it apart. If nothing shorter does, it's the whole phrase.
