@@ -121,6 +121,7 @@ fn Row.grow(edit self, first: Size, from_end: Size, edit band: [Column], before:
     edit column = band[end - from_end]
     var least = i128(0)
     if end == first + 1 {
+      // A lone phrase needs no choice, and the next longer range can only split just before it.
       column.split = first
     } else {
       later_sides = column.as_later[earliest..column.split + 1]
