@@ -10,6 +10,8 @@
 // - So a range that starts inside the earlier side of the best tree for 0..end, and reaches `end`,
 //   is in no best tree of a longer list either. It isn't worked out, and its memory is freed.
 
+part proofs/knuth
+
 // What one use of a switch costs, in any unit, such as milliseconds. Only the ratio matters.
 pub type Effort = Int where 1 <= it <= 65_535
 
