@@ -10,7 +10,7 @@
 // - So a range that starts inside the earlier side of the best tree for 0..end, and reaches `end`,
 //   is in no best tree of a longer list either. It isn't worked out, and its memory is freed.
 
-part proofs/knuth
+part proofs/knuth, proofs/table
 
 // What one use of a switch costs, in any unit, such as milliseconds. Only the ratio matters.
 pub type Effort = Int where 1 <= it <= 65_535
@@ -35,7 +35,7 @@ pub fn best_tree(counts: [u32], costs: Costs, band_size: BandSize = 64) -> List<
   tested claim result.size == counts.size - 1
   tested claim every fork in result { fork.first < fork.split < fork.end <= counts.size }
 
-  rows = fill_rows(running_weights(counts), costs, band_size)
+  rows = fill_rows(running_presses(counts, costs), band_size)
   var forks = List<Fork>(), pending: List<(Size, Size)> = [(0, counts.size)]
   while pending.pop() is some((first, end)) {
     if end - first == 1 { continue }
@@ -64,10 +64,24 @@ pub fn total_effort(forks: [Fork], counts: [u32], costs: Costs) -> i128 {
 // any tree, so the extra 1s only ever break ties.
 const weight_of_a_use = 1 << 48
 
-// Item i is the weight of the first i phrases.
-fn running_weights(counts: [u32]) -> List<i128> {
-  var before: List<i128> = [0]
-  for at, count in counts { before.push(before[at] + i128(count) * weight_of_a_use + 1) }
+// The effort of pressing each switch once for every use of the phrases before some position.
+data Presses { earlier: i128, later: i128 }
+
+// Item i is for the first i phrases.
+fn running_presses(counts: [u32], costs: Costs) -> List<Presses> {
+  claim result.size == counts.size + 1 and is_rising(result)
+
+  var before: List<Presses> = [Presses { earlier: 0, later: 0 }]
+  for at, count in counts {
+    invariant before.size == at + 1 and is_rising(before)
+
+    weight = i128(count) * weight_of_a_use + 1
+    before.push(Presses {
+      earlier: before[at].earlier + weight * costs.earlier,
+      later: before[at].later + weight * costs.later,
+    })
+  }
+
   before
 }
 
@@ -88,25 +102,33 @@ type Column {
   as_later: List<i128>,
 }
 
-// The effort of pressing each switch once for every use of the phrases before some position.
-data Presses { earlier: i128, later: i128 }
+fn fill_rows(before: [Presses], band_size: BandSize) -> List<Row> {
+  proved require 2 <= before.size <= max_phrases + 1 and is_rising(before)
+  claim result.size == before.size - 1
+  claim every first, row in result { has_needed_splits(row.splits, before, first) }
 
-fn fill_rows(weights: [i128], costs: Costs, band_size: BandSize) -> List<Row> {
-  before =
-    weights.map(weight => Presses { earlier: weight * costs.earlier, later: weight * costs.later })
-  size = weights.size - 1
+  size = before.size - 1
   var rows = List.filled(size, Row {})
   var columns = List.filled(band_size, Column { split: 0, as_later: List.filled(size, i128(0)) })
 
   // The rows in 1..finished are in no longer list's best tree.
-  var finished: Size = 1
-  for from_end in 1..=size by band_size {
-    last_end = min(from_end + band_size - 1, size)
-    edit band = columns[..last_end - from_end + 1]
-    for first in reverse finished..last_end { rows[first].grow(first, from_end, edit band, before) }
-    rows[0].grow(0, from_end, edit band, before)
+  var finished: Size = 1, last_end: Size = 0
+  while last_end < size {
+    invariant rows.size == size and columns.size == band_size and last_end <= size
+    invariant every at in 0..band_size { columns[at].as_later.size == size }
+    invariant finished == best_split(before, 0, last_end)
+    invariant rows_reach(rows, before, finished, last_end)
+
+    edit band = columns[..min(band_size, size - last_end)]
+    fill_band(edit rows, finished, last_end + 1, edit band, before)
+    proof knuths_rule(before, 0, last_end, 0, last_end + band.size)
+    last_end += band.size
 
     while finished < band[band.size - 1].split {
+      invariant 1 <= finished <= best_split(before, 0, last_end)
+      invariant rows.size == size and rows_reach(rows, before, finished, last_end)
+
+      proof row_is_finished(rows[finished].splits, before, finished, last_end)
       rows[finished].as_earlier = []
       finished += 1
     }
@@ -115,27 +137,64 @@ fn fill_rows(weights: [i128], costs: Costs, band_size: BandSize) -> List<Row> {
   rows
 }
 
-// Adds the ranges from `first` to each end in the band, whose first column is for `from_end`.
-fn Row.grow(edit self, first: Size, from_end: Size, edit band: [Column], before: [Presses]) {
-  start = before[first]
+// Grows each row that isn't finished to the end of the band, whose first column is for `from_end`.
+fn fill_band(
+  edit rows: [Row],
+  finished: Size,
+  from_end: Size,
+  edit band: [Column],
+  before: [Presses],
+) {
+  spec last_end = from_end + old band.size - 1
+  proved require before.size <= max_phrases + 1 and is_rising(before)
+  proved require 1 <= from_end <= last_end <= rows.size and rows.size == before.size - 1
+  proved require every at in 0..band.size { band[at].as_later.size == rows.size }
+  proved require finished == best_split(before, 0, from_end - 1)
+  proved require rows_reach(rows, before, finished, from_end - 1)
+  claim rows_reach(rows, before, finished, last_end)
+  claim band_has(band, before, from_end, finished, 0)
+
+  for first in reverse finished..from_end + band.size - 1 {
+    invariant band_has(band, before, from_end, first, first)
+    invariant every at in first..rows.size { rows[at].reaches(before, at, last_end) }
+    invariant every at in 0..first { identical(rows[at], (old rows)[at]) }
+
+    rows[first].grow(first, from_end, edit band, before, proof_only(first + 1))
+  }
+
+  rows[0].grow(0, from_end, edit band, before, proof_only(finished))
+}
+
+// Adds the ranges from `first` to each end in the band. The last row to do so was `below`.
+fn Row.grow(
+  edit self,
+  first: Size,
+  from_end: Size,
+  edit band: [Column],
+  before: [Presses],
+  below: ProofOnly<Int>,
+) {
+  spec last_end = from_end + old band.size - 1
+  spec sides_from = if below == first + 1 { first } else { below }
+  proved require before.size <= max_phrases + 1 and is_rising(before)
+  proved require 1 <= from_end <= last_end < before.size and first < last_end
+  proved require first < below <= best_split(before, first, from_end - 1)
+  proved require @reaches(before, first, from_end - 1)
+    and band_has(band, before, from_end, below, below)
+  claim @reaches(before, first, last_end) and band_has(band, before, from_end, sides_from, first)
+
   var earliest: Size = @splits.last() else first + 1
   for end in max(from_end, first + 1)..from_end + band.size {
-    edit column = band[end - from_end]
-    var least = i128(0)
-    if end == first + 1 {
-      // A lone phrase needs no choice, and the next longer range can only split just before it.
-      column.split = first
-    } else {
-      later_sides = column.as_later[earliest..column.split + 1]
-      (best, effort) = least_sum(@as_earlier.last_items(end - earliest), later_sides)
-      least = effort
-      earliest += best
-      column.split = earliest
-      @splits.push(u16(earliest))
+    invariant @reaches(before, first, end - 1)
+    invariant below <= earliest and earliest == best_split(before, first, end - 1)
+    invariant every at in 0..end - from_end {
+      band[at].has_sides(before, sides_from, from_end + at)
+        and band[at].has_split(before, first, from_end + at)
     }
 
-    @as_earlier.push(least + before[end].earlier - start.earlier)
-    column.as_later[first] = least + before[end].later - start.later
+    invariant every at in end - from_end..band.size { identical(band[at], (old band)[at]) }
+
+    @add_range(first, end, edit earliest, edit band[end - from_end], before, below)
   }
 
   // Waiting for a quarter to be useless keeps the copying to a constant for each range.
@@ -143,9 +202,66 @@ fn Row.grow(edit self, first: Size, from_end: Size, edit band: [Column], before:
   if 4 * useless > @as_earlier.size { @as_earlier.remove_range(0, useless) }
 }
 
+// Works out first..end. Its best split is between `earliest`, which is that of the row's last
+// range, and that of the column's.
+inline fn Row.add_range(
+  edit self,
+  first: Size,
+  end: Size,
+  edit earliest: Size,
+  edit column: Column,
+  before: [Presses],
+  below: ProofOnly<Int>,
+) {
+  proved require first < end < before.size <= max_phrases + 1 and is_rising(before)
+  proved require @reaches(before, first, end - 1) and earliest == best_split(before, first, end - 1)
+  proved require first < below <= earliest
+  proved require column.has_sides(before, below, end) and column.has_split(before, below, end)
+  claim @reaches(before, first, end)
+    and old earliest <= earliest
+    and earliest == best_split(before, first, end)
+  claim column.has_sides(before, if below == first + 1 { first } else { below }, end)
+  claim column.has_split(before, first, end)
+
+  var least = i128(0)
+  if end == first + 1 {
+    // A lone phrase needs no choice, and the next longer range can only split just before it.
+    column.split = first
+  } else {
+    spec best = best_split(before, first, end)
+    proof knuths_rule(before, first, end - 1, first, end)
+    proof knuths_rule(before, first, end, below, end)
+    prove earliest <= best <= column.split < end
+
+    earlier_sides = @as_earlier.last_items(end - earliest)
+    later_sides = column.as_later[earliest..column.split + 1]
+    prove every at in 0..later_sides.size {
+      earlier_sides[at] + later_sides[at] == both_sides(before, first, earliest + at, end)
+    }
+
+    (skipped, effort) = least_sum(earlier_sides, later_sides)
+    prove earlier_sides[best - earliest] + later_sides[best - earliest]
+      == both_sides(before, first, best, end)
+    least = effort
+    earliest += skipped
+    proof compare_with_best(before, first, best, end)
+    proof compare_with_best(before, first, earliest, end)
+    prove earliest == best
+    column.split = earliest
+    @splits.push(u16(earliest))
+  }
+
+  prove least == least_effort(before, first, end)
+  @as_earlier.push(least + before[end].earlier - before[first].earlier)
+  column.as_later[first] = least + before[end].later - before[first].later
+}
+
 // Returns the first position at which the two sides have their least sum, and that sum.
 inline fn least_sum(earlier_sides: [i128], later_sides: [i128]) -> (Size, i128) {
   require 1 <= later_sides.size <= earlier_sides.size
+  claim result.0 < later_sides.size and result.1 == earlier_sides[result.0] + later_sides[result.0]
+  claim every at in 0..later_sides.size { result.1 <= earlier_sides[at] + later_sides[at] }
+  claim every at in 0..result.0 { result.1 < earlier_sides[at] + later_sides[at] }
 
   var best: Size = 0, least = earlier_sides[0] + later_sides[0]
   for at in 1..later_sides.size {
