@@ -10,7 +10,9 @@
 // - So a range that starts inside the earlier side of the best tree for 0..end, and reaches `end`,
 //   is in no best tree of a longer list either. It isn't worked out, and its memory is freed.
 
-part proofs/knuth, proofs/table
+part proofs/knuth, proofs/table, proofs/least_effort
+
+import ./outline { Outline }
 
 // What one use of a switch costs, in any unit, such as milliseconds. Only the ratio matters.
 pub type Effort = Int where 1 <= it <= 65_535
@@ -32,14 +34,45 @@ type BandSize = Int where 1 <= it <= 64
 // those on its later side.
 pub fn best_tree(counts: [u32], costs: Costs, band_size: BandSize = 64) -> List<Fork> {
   require 1 <= counts.size <= max_phrases
-  tested claim result.size == counts.size - 1
-  tested claim every fork in result { fork.first < fork.split < fork.end <= counts.size }
+  claim result.size == counts.size - 1
+  claim every fork in result { fork.first < fork.split < fork.end <= counts.size }
+  claim Outline.from_forks(result).has_forks(result, 0)
+  claim Outline.from_forks(result).is_best(counts, costs)
 
-  rows = fill_rows(running_presses(counts, costs), band_size)
-  var forks = List<Fork>(), pending: List<(Size, Size)> = [(0, counts.size)]
+  before = running_presses(counts, costs)
+  forks = follow_splits(fill_rows(before, band_size), proof_only(before))
+  proof forks_match_outline(before, 0, counts.size)
+  proof outline.forks_are_in_range(Outline.from_forks(forks), forks, 0)
+  prove every other: Outline {
+    if other.size() == counts.size {
+      best_outline(before, 0, counts.size).is_as_good_as(other, counts, costs)
+    }
+  } by {
+    best_beats(other, before, counts, costs)
+  }
+
+  forks
+}
+
+fn follow_splits(rows: [Row], before: ProofOnly<List<Presses>>) -> List<Fork> {
+  proved require 1 <= rows.size and rows.size == before.size - 1 and is_rising(before)
+  proved require every first, row in rows { has_needed_splits(row.splits, before, first) }
+  claim result == best_forks(before, 0, rows.size)
+
+  var forks = List<Fork>(), pending: List<(Size, Size)> = [(0, rows.size)]
   while pending.pop() is some((first, end)) {
+    invariant forks + pending_forks(before, pending) == best_forks(before, 0, rows.size)
+    invariant every range in pending {
+      range.0 < range.1 <= rows.size and is_needed(before, range.0, range.1)
+    }
+
     if end - first == 1 { continue }
     split = Size(rows[first].splits[end - first - 2])
+    prove split == best_split(before, first, end)
+
+    // Both sides of a range that's needed are needed too.
+    proof knuths_rule(before, 0, split, 0, end)
+    proof knuths_rule(before, 0, end, first, end)
     forks.push(Fork { first, split, end })
     pending.extend([(split, end), (first, split)])
   }
@@ -49,13 +82,26 @@ pub fn best_tree(counts: [u32], costs: Costs, band_size: BandSize = 64) -> List<
 
 // The effort of reaching each phrase as many times as its count says.
 pub fn total_effort(forks: [Fork], counts: [u32], costs: Costs) -> i128 {
+  spec tree = Outline.from_forks(forks)
+  proved require tree.has_forks(forks, 0) and tree.size() == counts.size
+  claim result == tree.total_effort(counts, costs)
+
   var before: List<i128> = [0], total = i128(0)
-  for at, count in counts { before.push(before[at] + count) }
-  for fork in forks {
+  for at, count in counts {
+    invariant before.size == at + 1
+      and every position in 0..=at { before[position] == uses_before(counts, position) }
+
+    before.push(before[at] + count)
+  }
+
+  for at, fork in forks {
+    invariant total == forks_effort(forks[..at], counts, costs)
+
     total += (before[fork.split] - before[fork.first]) * costs.earlier
     total += (before[fork.end] - before[fork.split]) * costs.later
   }
 
+  proof effort_by_forks(tree, forks, counts, costs, 0)
   total
 }
 
@@ -69,11 +115,11 @@ data Presses { earlier: i128, later: i128 }
 
 // Item i is for the first i phrases.
 fn running_presses(counts: [u32], costs: Costs) -> List<Presses> {
-  claim result.size == counts.size + 1 and is_rising(result)
+  claim result.size == counts.size + 1 and is_rising(result) and is_weighed(result, counts, costs)
 
   var before: List<Presses> = [Presses { earlier: 0, later: 0 }]
   for at, count in counts {
-    invariant before.size == at + 1 and is_rising(before)
+    invariant before.size == at + 1 and is_rising(before) and is_weighed(before, counts, costs)
 
     weight = i128(count) * weight_of_a_use + 1
     before.push(Presses {
