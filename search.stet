@@ -38,6 +38,8 @@ pub fn best_tree(counts: [u32], costs: Costs, band_size: BandSize = 64) -> List<
   claim every fork in result { fork.first < fork.split < fork.end <= counts.size }
   claim Outline.from_forks(result).has_forks(result, 0)
   claim Outline.from_forks(result).is_best(counts, costs)
+  claim never panics
+  claim terminates
 
   before = running_presses(counts, costs)
   forks = follow_splits(fill_rows(before, band_size), proof_only(before))
@@ -61,6 +63,7 @@ fn follow_splits(rows: [Row], before: ProofOnly<List<Presses>>) -> List<Fork> {
 
   var forks = List<Fork>(), pending: List<(Size, Size)> = [(0, rows.size)]
   while pending.pop() is some((first, end)) {
+    decreases 2 * (rows.size - forks.size) + pending.size
     invariant forks + pending_forks(before, pending) == best_forks(before, 0, rows.size)
     invariant every range in pending {
       range.0 < range.1 <= rows.size and is_needed(before, range.0, range.1)
@@ -80,21 +83,31 @@ fn follow_splits(rows: [Row], before: ProofOnly<List<Presses>>) -> List<Fork> {
   forks
 }
 
+// There are under 2^16 counts, of under 2^32 each.
+type UseTotal = i128 where 0 <= it <= 1 << 48
+
 // The effort of reaching each phrase as many times as its count says.
 pub fn total_effort(forks: [Fork], counts: [u32], costs: Costs) -> i128 {
   spec tree = Outline.from_forks(forks)
-  proved require tree.has_forks(forks, 0) and tree.size() == counts.size
+  proved require tree.has_forks(forks, 0)
+    and tree.size() == counts.size
+    and counts.size <= max_phrases
   claim result == tree.total_effort(counts, costs)
+  claim never panics
 
-  var before: List<i128> = [0], total = i128(0)
+  var before: List<UseTotal> = [0], total = i128(0)
   for at, count in counts {
     invariant before.size == at + 1
       and every position in 0..=at { before[position] == uses_before(counts, position) }
 
+    invariant before[at] <= at * (1 << 32)
+
     before.push(before[at] + count)
   }
 
+  proof outline.forks_are_in_range(tree, forks, 0)
   for at, fork in forks {
+    invariant -at * (1 << 65) <= total <= at * (1 << 65)
     invariant total == forks_effort(forks[..at], counts, costs)
 
     total += (before[fork.split] - before[fork.first]) * costs.earlier
@@ -111,15 +124,20 @@ pub fn total_effort(forks: [Fork], counts: [u32], costs: Costs) -> i128 {
 const weight_of_a_use = 1 << 48
 
 // The effort of pressing each switch once for every use of the phrases before some position.
-data Presses { earlier: i128, later: i128 }
+data Presses { earlier: PressTotal, later: PressTotal }
+
+// There are under 2^16 phrases, each weighs under 2^80, and a press costs under 2^16.
+type PressTotal = i128 where 0 <= it <= i128(1) << 112
 
 // Item i is for the first i phrases.
 fn running_presses(counts: [u32], costs: Costs) -> List<Presses> {
+  proved require counts.size <= max_phrases
   claim result.size == counts.size + 1 and is_rising(result) and is_weighed(result, counts, costs)
 
   var before: List<Presses> = [Presses { earlier: 0, later: 0 }]
   for at, count in counts {
     invariant before.size == at + 1 and is_rising(before) and is_weighed(before, counts, costs)
+    invariant max(before[at].earlier, before[at].later) <= at * (1 << 96)
 
     weight = i128(count) * weight_of_a_use + 1
     before.push(Presses {

@@ -3,6 +3,7 @@
 part of search
 
 spec fn best_forks(before: [Presses], first: Size, end: Size) -> [Fork] {
+  claim result.size == max(end - first - 1, 0)
   decreases max(end - first, 0)
 
   if end - first < 2 { return [] }

@@ -83,3 +83,42 @@ proof fn row_is_finished(splits: [u16], before: [Presses], first: Int, last_end:
     knuths_rule(before, 0, last_end, 0, end)
   }
 }
+
+// The best tree is no worse than one that halves each range, so no sum of efforts overflows.
+proof fn effort_fits(before: [Presses], first: Int, end: Int) {
+  require is_rising(before), 0 <= first, end < before.size <= max_phrases + 1
+
+  about least_effort(before, first, end)
+  claim 0 <= least_effort(before, first, end) <= 1 << 117
+
+  if first < end { halving_limits_effort(before, first, end, 16) }
+}
+
+proof fn halving_limits_effort(before: [Presses], first: Int, end: Int, depth: Int) {
+  require is_rising(before), 0 <= first < end < before.size, 0 <= depth, end - first <= pow2(depth)
+  claim 0
+    <= least_effort(before, first, end)
+    <= depth * (earlier_presses(before, first, end) + later_presses(before, first, end))
+  decreases depth
+
+  if end - first >= 2 {
+    middle = (first + end) / 2
+    halving_limits_effort(before, first, middle, depth - 1)
+    halving_limits_effort(before, middle, end, depth - 1)
+    compare_with_best(before, first, middle, end)
+    effort_is_not_negative(before, first, end)
+  }
+}
+
+proof fn effort_is_not_negative(before: [Presses], first: Int, end: Int) {
+  require is_rising(before)
+  claim least_effort(before, first, end) >= 0
+  decreases max(end - first, 0)
+
+  if end - first >= 2 {
+    split = best_split(before, first, end)
+    compare_with_best(before, first, split, end)
+    effort_is_not_negative(before, first, split)
+    effort_is_not_negative(before, split, end)
+  }
+}
