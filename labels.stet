@@ -22,18 +22,41 @@ pub fn label_sizes(texts: [Str], forks: [Fork]) -> List<Size> {
   sizes
 }
 
-// Returns one letter for each character that a person sees, without its case or accents. A player
-// would take "g" to cover "Good game", so those can't be all that sets a label apart.
+// Returns the letters that a player can be sure to tell apart. They'd take "g" to cover "Good
+// game", and can't see a soft hyphen or which kind of space was typed.
 fn base_letters(text: Str) -> List<Char> {
-  var letters = List<Char>(), codes = List<Int>()
-  for grapheme in unicode.graphemes(text) {
-    codes.clear()
-    for char in grapheme.chars { unicode.push_nfd_codes(edit codes, char) }
-    base = Char.of(u32(codes[0])) else panic("a character decomposes into characters")
-    letters.push(unicode.fold_char(base))
+  var letters = List<Char>()
+  add_letters(edit letters, text)
+  letters
+}
+
+fn add_letters(edit letters: List<Char>, text: Str) {
+  for char in text.chars {
+    if char is ' '..='~' {
+      letters.push(char.lower_ascii())
+    } else {
+      letters.append(letters_of(char))
+    }
+  }
+}
+
+// There may be several, as in "ß". Going through upper case makes the Turkish "ı" match its "I".
+fn letters_of(char: Char) -> List<Char> {
+  var letters = List<Char>()
+  for part in unicode.fold_full(unicode.upper(unicode.nfkd("{char}"))).chars {
+    if part.is_space() { letters.push(' ') } else if stands_alone(part) { letters.push(part) }
   }
 
   letters
+}
+
+// False for what's invisible, or only changes the look of the character before it.
+fn stands_alone(char: Char) -> Bool {
+  is_skin_tone = char is '\u{1f3fb}'..='\u{1f3ff}'
+  unicode.char_width(char) > 0
+    and not unicode.is_default_ignorable(char)
+    and unicode.category(char) is not :spacing_mark
+    and not is_skin_tone
 }
 
 fn letters_in_common(a: [Char], b: [Char]) -> Size {
@@ -42,13 +65,14 @@ fn letters_in_common(a: [Char], b: [Char]) -> Size {
   count
 }
 
-// Returns the bytes in the first `shared` characters and one more. A space wouldn't show at the end
-// of a label, so it goes on past those.
+// Returns the bytes in the fewest whole characters that have more than `shared` letters. A space
+// wouldn't show at the end of a label, so it goes on past those.
 fn size_past(text: Str, shared: Size) -> Size {
-  var size = unicode.first_graphemes(text, shared).size
-  for grapheme in unicode.graphemes(text[size..]) {
+  var size: Size = 0, letters = List<Char>()
+  while size < text.size and (letters.size <= shared or letters.last() == ' ') {
+    grapheme = unicode.first_graphemes(text[size..], 1)
+    add_letters(edit letters, grapheme)
     size += grapheme.size
-    if not unicode.trim(grapheme).is_empty() { break }
   }
 
   size

@@ -33,3 +33,29 @@ test "a character is never cut in two" {
   expect last_label(["a", "👍🏽 nice"]) == "👍🏽"
   expect last_label(["ありがとう", "あぶない"]) == "あぶ"
 }
+
+test "a case that has more letters, or other ones, isn't enough either" {
+  expect last_label(["Straße eins", "STRASSE ZWEI"]) == "STRASSE Z"
+  expect last_label(["STRASSE EINS", "Straße zwei"]) == "Straße z"
+  expect last_label(["kırk", "KIRMIZI"]) == "KIRM"
+}
+
+test "what a player can't see doesn't set a label apart" {
+  // These are a soft hyphen, a zero-width space, a direction mark, a byte order mark and a bell.
+  hidden = each("\u{ad}", "\u{200b}", "\u{200e}", "\u{feff}", "\u{7}")
+  expect last_label(["regroup", "re{hidden}load"]) == "re{hidden}l"
+  expect last_label(["re{hidden}lax", "reload"]) == "relo"
+  expect last_label(["attack", "{hidden}reload"]) == "{hidden}r"
+}
+
+test "every kind of space looks the same" {
+  space = each("\u{a0}", "\u{202f}", "\u{3000}", "\t")
+  expect last_label(["go left", "go{space}low"]) == "go{space}lo"
+  expect last_label(["go{space}left", "go low"]) == "go lo"
+}
+
+test "a ligature, a wide letter or a skin tone doesn't set a label apart" {
+  expect last_label(["\u{fb01}re", "flank"]) == "fl"
+  expect last_label(["ＧＯ", "good"]) == "goo"
+  expect last_label(["👍 okay", "👍🏽 nice"]) == "👍🏽 n"
+}
