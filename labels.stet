@@ -6,32 +6,108 @@
 import unicode
 import ./search { Fork }
 
+// Whether a player could take the phrase to begin with the label.
+pub spec fn seems_to_start_with(phrase: [u8], label: [u8]) -> Bool {
+  spelling(label).is_prefix_of(spelling(phrase))
+}
+
+// The first `size` bytes of the later side's first phrase are a label for this fork: either they're
+// the whole phrase, or no phrase on the earlier side seems to start with them.
+pub spec fn is_label(size: Int, fork: Fork, texts: [Str]) -> Bool {
+  text = texts.get(fork.split) else return false
+  text.is_boundary(size)
+    and (size == text.size or every position in fork.first..fork.split {
+      not seems_to_start_with(texts[position], text[..size])
+    })
+}
+
 // Item i is how many bytes of phrase i make the label of the fork that splits just before it.
 pub fn label_sizes(texts: [Str], forks: [Fork]) -> List<Size> {
+  proved require every fork in forks { fork.first < fork.split < texts.size }
+  proved require every j in 0..forks.size {
+    every i in 0..j { forks[i].split != forks[j].split }
+  }
+
+  claim result.size == texts.size and every at, text in texts { text.is_boundary(result[at]) }
+  claim every fork in forks { is_label(result[fork.split], fork, texts) }
+  claim never panics
+  claim terminates
+
   spellings = texts.map(text => base_letters(text))
   var sizes = List.filled(texts.size, Size(0))
-  for fork in forks {
-    var shared: Size = 0
-    for spelling in spellings[fork.first..fork.split] {
-      shared = max(shared, letters_in_common(spelling, spellings[fork.split]))
-    }
+  for done, fork in forks {
+    invariant sizes.size == texts.size and every at, text in texts { text.is_boundary(sizes[at]) }
+    invariant every at in 0..done { is_label(sizes[forks[at].split], forks[at], texts) }
 
-    sizes[fork.split] = size_past(texts[fork.split], shared)
+    sizes[fork.split] = label_size(fork, texts, spellings)
   }
 
   sizes
 }
 
+fn label_size(fork: Fork, texts: [Str], spellings: [List<Char>]) -> Size {
+  proved require fork.first < fork.split < texts.size and spellings.size == texts.size
+  proved require every at, text in texts { spellings[at] == spelling(text) }
+  claim is_label(result, fork, texts)
+
+  var shared: Size = 0
+  for position in fork.first..fork.split {
+    invariant every at in fork.first..position {
+      letters_in_common(spellings[at], spellings[fork.split]) <= shared
+    }
+
+    shared = max(shared, letters_in_common(spellings[position], spellings[fork.split]))
+  }
+
+  size = size_past(texts[fork.split], shared)
+  spec label = texts[fork.split][..size]
+  proof spelling_joins(label, texts[fork.split][size..])
+  size
+}
+
+spec fn spelling(text: [u8]) -> [Char] {
+  opaque
+
+  utf8_chars(text).flat_map(code => spelling_of_code(code))
+}
+
+spec fn spelling_of_code(code: Int) -> List<Char> {
+  if not (0 <= code < 0xd800 or 0xe000 <= code <= 0x10_ffff) { return [] }
+  char = Char(u32(code))
+  if char is ' '..='~' { [char.lower_ascii()] } else { letters_of(char) }
+}
+
+proof fn spelling_joins(start: [u8], rest: [u8]) {
+  require is_utf8(start)
+  claim spelling(start + rest) == spelling(start) + spelling(rest)
+
+  utf8_chars_join(start, rest)
+  flat_map_join(utf8_chars(start), utf8_chars(rest), code => spelling_of_code(code))
+}
+
+// Whatever `letters_of` does, a phrase that really starts with a label seems to.
+pub proof fn true_start_is_seen(phrase: Str, label: Str) {
+  claim if phrase.starts_with(label) { seems_to_start_with(phrase, label) }
+
+  if phrase.starts_with(label) { spelling_joins(label, phrase[label.size..]) }
+}
+
 // Returns the letters that a player can be sure to tell apart. They'd take "g" to cover "Good
 // game", and can't see a soft hyphen or which kind of space was typed.
 fn base_letters(text: Str) -> List<Char> {
+  claim result == spelling(text)
+
   var letters = List<Char>()
   add_letters(edit letters, text)
   letters
 }
 
 fn add_letters(edit letters: List<Char>, text: Str) {
+  claim letters == old letters + spelling(text)
+
   for char in text.chars {
+    invariant letters + spelling(_rest) == old letters + spelling(text)
+
     if char is ' '..='~' {
       letters.push(char.lower_ascii())
     } else {
@@ -60,6 +136,10 @@ fn stands_alone(char: Char) -> Bool {
 }
 
 fn letters_in_common(a: [Char], b: [Char]) -> Size {
+  claim result == min(a.size, b.size) or (result < min(a.size, b.size) and a[result] != b[result])
+  claim never panics
+  claim terminates
+
   var count: Size = 0
   while count < min(a.size, b.size) and a[count] == b[count] { count += 1 }
   count
@@ -68,10 +148,17 @@ fn letters_in_common(a: [Char], b: [Char]) -> Size {
 // Returns the bytes in the fewest whole characters that have more than `shared` letters. A space
 // wouldn't show at the end of a label, so it goes on past those.
 fn size_past(text: Str, shared: Size) -> Size {
+  claim text.is_boundary(result)
+  claim result == text.size or spelling(text[..result]).size > shared
+
   var size: Size = 0, letters = List<Char>()
   while size < text.size and (letters.size <= shared or letters.last() == ' ') {
+    invariant text.is_boundary(size) and letters == spelling(text[..size])
+    decreases text.size - size
+
     grapheme = unicode.first_graphemes(text[size..], 1)
     add_letters(edit letters, grapheme)
+    proof spelling_joins(text[..size], grapheme)
     size += grapheme.size
   }
 

@@ -97,3 +97,17 @@ pub proof fn forks_are_in_range(tree: Outline, forks: [Fork], first: Int) {
     forks_are_in_range(later, forks[earlier.size()..], first + earlier.size())
   }
 }
+
+pub proof fn splits_differ(tree: Outline, forks: [Fork], first: Int) {
+  require tree.has_forks(forks, first)
+  claim every j in 0..forks.size {
+    every i in 0..j { forks[i].split != forks[j].split }
+  }
+
+  if tree is :choice(earlier, later) {
+    splits_differ(earlier, forks[1..earlier.size()], first)
+    splits_differ(later, forks[earlier.size()..], first + earlier.size())
+    forks_are_in_range(earlier, forks[1..earlier.size()], first)
+    forks_are_in_range(later, forks[earlier.size()..], first + earlier.size())
+  }
+}

@@ -3,9 +3,15 @@
 import crc
 import ./labels
 import ./layout { Header }
+import ./outline { Outline }
 import ./search { Fork }
 
 pub fn pack(texts: [Str], forks: [Fork]) -> List<u8> {
+  spec plan = Outline.from_forks(forks)
+  proved require plan.has_forks(forks, 0) and plan.size() == texts.size
+
+  proof outline.forks_are_in_range(plan, forks, 0)
+  proof outline.splits_differ(plan, forks, 0)
   label_sizes = labels.label_sizes(texts, forks)
   header = Header {
     size: u16(texts.size),
