@@ -14,6 +14,8 @@
 
 must not panic
 
+import cursor/low_bits
+
 pub const signature: [u8; 3] = ['P', 'T', 1]
 pub const header_size = 7
 pub const checksum_size = 4
@@ -53,7 +55,33 @@ pub fn Header.label_size_at(self, position: u16) -> Size { @text_end_at(position
 
 // Returns none if the field isn't all there.
 pub fn read_field(bytes: [u8], at: Size, width: Width) -> Int? {
+  claim (result is not none) == (at + width <= 8 * bytes.size)
+  claim if result is some(number) { number == low_bits.number_at(bytes, at, width) }
+
   if at + width > 8 * bytes.size { return none }
   word = bytes[at / 8..].load_le64_padded()
+  proof low_bits.padded_load_matches(word, bytes, at / 8)
+  proof low_bits.field_is_number(word, bytes, 8 * (at / 8), at % 8, width)
   Int((word >> (at % 8)) & ((u64(1) << width) - 1))
+}
+
+// How many bytes of text come before this phrase.
+pub spec fn text_before(texts: [Str], position: Int) -> Int {
+  texts[..position.clamp(0, texts.size)].sum(text => text.size)
+}
+
+pub spec fn Header.has_entry(
+  self,
+  entries: [u8],
+  position: u16,
+  text_end: Int,
+  label_size: Int,
+) -> Bool {
+  low_bits.number_at(entries, @text_end_at(position), @end_width) == text_end
+    and low_bits.number_at(entries, @label_size_at(position), @label_width) == label_size
+}
+
+pub proof fn entry_comes_before(header: Header, position: u16, later: u16) {
+  require position < later
+  claim header.label_size_at(position) + header.label_width <= header.text_end_at(later)
 }

@@ -1,51 +1,154 @@
 // Writes a tree in the format that layout.stet describes.
 
+part proofs/fields
+
 import crc
+import cursor/low_bits { bit_at, number_at }
 import ./labels
-import ./layout { Header }
+import ./layout { Header, Width }
 import ./outline { Outline }
-import ./search { Fork }
+import ./search { Fork, max_phrases }
 
 pub fn pack(texts: [Str], forks: [Fork]) -> List<u8> {
   spec plan = Outline.from_forks(forks)
-  proved require plan.has_forks(forks, 0) and plan.size() == texts.size
+  proved require plan.has_forks(forks, 0)
+    and plan.size() == texts.size
+    and texts.size <= max_phrases
 
   proof outline.forks_are_in_range(plan, forks, 0)
   proof outline.splits_differ(plan, forks, 0)
   label_sizes = labels.label_sizes(texts, forks)
-  header = Header {
-    size: u16(texts.size),
-    end_width: u64(texts.sum(text => text.size)).bit_width(),
-    label_width: u64(label_sizes.max() else panic("a tree has a phrase")).bit_width(),
-  }
+  header = header_for(texts, label_sizes)
 
   // What comes before a fork is the forks that were listed before it, and the phrases before its
   // own.
   var shape = List.filled(header.shape_size(), u8(0))
-  for forks_before, fork in forks { write_field(edit shape, forks_before + fork.first, 1) }
-
-  var entries = List.filled(header.entries_size(), u8(0)), text_end: Size = 0
-  for position, text in texts {
-    text_end += text.size
-    write_field(edit entries, header.text_end_at(u16(position)), text_end)
-    write_field(edit entries, header.label_size_at(u16(position)), label_sizes[position])
-  }
+  for forks_before, fork in forks { write_bit(edit shape, forks_before + fork.first, 1) }
 
   var bytes = List<u8>()
   header.write(edit bytes)
   bytes.append(shape)
-  bytes.append(entries)
+  bytes.append(pack_entries(header, texts, label_sizes))
   for text in texts { bytes.extend(text) }
   bytes.put_le32(crc.crc32(0, bytes))
   bytes
 }
 
-// Stores a number at bit `at`, in a field that's all zeros.
-fn write_field(edit bytes: [u8], at: Size, value: Size) {
-  var rest = u64(value) << (at % 8), index = at / 8
-  while rest != 0 {
-    bytes[index] |= u8.wrap(rest)
-    rest >>= 8
-    index += 1
+// Its fields are just wide enough.
+fn header_for(texts: [Str], label_sizes: [Size]) -> Header {
+  proved require 1 <= texts.size <= max_phrases and label_sizes.size == texts.size
+  claim has_room(result, texts, label_sizes)
+
+  text_size = u64(texts.sum(text => text.size))
+  longest_label = u64(label_sizes.max() else panic("a tree has a phrase"))
+  Header {
+    size: u16(texts.size),
+    end_width: text_size.bit_width(),
+    label_width: longest_label.bit_width(),
+  }
+}
+
+spec fn has_room(header: Header, texts: [Str], label_sizes: [Size]) -> Bool {
+  header.size == texts.size
+    and header.size == label_sizes.size
+    and texts.sum(text => text.size) < 1 << header.end_width
+    and every size in label_sizes { size < 1 << header.label_width }
+}
+
+fn pack_entries(header: Header, texts: [Str], label_sizes: [Size]) -> List<u8> {
+  proved require has_room(header, texts, label_sizes)
+  claim result.size == header.entries_size()
+  claim every position in 0..texts.size {
+    header.has_entry(
+      result,
+      u16(position),
+      layout.text_before(texts, position + 1),
+      label_sizes[position],
+    )
+  }
+
+  var entries = List.filled(header.entries_size(), u8(0)), text_end: Size = 0
+  for position, text in texts {
+    invariant entries.size == header.entries_size()
+      and text_end == layout.text_before(texts, position)
+    invariant is_blank_from(entries, header.text_end_at(u16(position)))
+    invariant every done in 0..position {
+      header.has_entry(entries, u16(done), layout.text_before(texts, done + 1), label_sizes[done])
+    }
+
+    spec before = entries
+    text_end += text.size
+    prove text_end <= texts.sum(each => each.size)
+    write_entry(edit entries, header, u16(position), text_end, label_sizes[position])
+    prove every done in 0..position {
+      header.has_entry(entries, u16(done), layout.text_before(texts, done + 1), label_sizes[done])
+    } by {
+      entry_is_kept(header, before, entries, u16(done), u16(position))
+    }
+  }
+
+  entries
+}
+
+fn write_entry(
+  edit entries: [u8],
+  header: Header,
+  position: u16,
+  text_end: Size,
+  label_size: Size,
+) {
+  proved require position < header.size and entries.size == header.entries_size()
+  proved require text_end < 1 << header.end_width and label_size < 1 << header.label_width
+  proved require is_blank_from(entries, header.text_end_at(position))
+  claim header.has_entry(entries, position, text_end, label_size)
+  claim agree_before(old entries, entries, header.text_end_at(position))
+  claim is_blank_from(entries, header.text_end_at(position + 1))
+
+  proof layout.entry_comes_before(header, position, header.size)
+  write_field(edit entries, header.text_end_at(position), header.end_width, text_end)
+  spec halfway = entries
+  write_field(edit entries, header.label_size_at(position), header.label_width, label_size)
+  proof field_is_kept(
+    halfway,
+    entries,
+    header.text_end_at(position),
+    header.end_width,
+    header.label_size_at(position),
+  )
+}
+
+// Stores a number at bit `at`, where nothing has been written yet.
+fn write_field(edit bytes: [u8], at: Size, width: Width, value: Size) {
+  proved require at + width <= 8 * bytes.size and value < 1 << width and is_blank_from(bytes, at)
+  claim number_at(bytes, at, width) == value
+  claim agree_before(old bytes, bytes, at) and is_blank_from(bytes, at + width)
+
+  for bit in 0..width {
+    invariant agree_before(old bytes, bytes, at) and is_blank_from(bytes, at + bit)
+    invariant every done in at..at + bit { bit_at(bytes, done) == bit_of(value, done - at) }
+
+    write_bit(edit bytes, at + bit, bit_of(value, bit))
+  }
+
+  proof bits_make_number(bytes, at, width, value, 0)
+}
+
+fn bit_of(value: Size, bit: Width) -> Bit { u8((value >> bit) & 1) }
+
+type Bit = u8 where it <= 1
+
+// It can set a bit, but not clear one.
+fn write_bit(edit bytes: [u8], at: Size, bit: Bit) {
+  claim bit_at(bytes, at) == max(bit_at(old bytes, at), Int(bit))
+  claim every other in 0..8 * bytes.size {
+    other == at or bit_at(bytes, other) == bit_at(old bytes, other)
+  }
+
+  bytes[at / 8] |= bit << (at % 8)
+  prove every other in 0..8 * bytes.size {
+    other == at or bit_at(bytes, other) == bit_at(old bytes, other)
+  } by {
+    other_bit_is_kept((old bytes)[at / 8], bit, at % 8, other % 8)
+    cases other / 8 == at / 8
   }
 }

@@ -16,7 +16,7 @@ test "a field of any width reads back from any bit, and leaves its neighbors alo
     for at in 0..8 {
       value = Int(number % (u64(1) << width))
       var bytes = [u8(0); 9]
-      write_field(edit bytes, at, value)
+      write_field(edit bytes, at, width, value)
       expect layout.read_field(bytes, at, width) == value
       expect layout.read_field(bytes, 0, at) == 0 and layout.read_field(bytes, at + width, 8) == 0
     }
