@@ -1,6 +1,6 @@
 // Writes a tree in the format that layout.stet describes.
 
-part proofs/fields
+part proofs/fields, proofs/fork_bits
 
 import crc
 import cursor/low_bits { bit_at, number_at }
@@ -8,6 +8,7 @@ import ./labels
 import ./layout { Header, Width }
 import ./outline { Outline }
 import ./search { Fork, max_phrases }
+import ./shape
 
 pub fn pack(texts: [Str], forks: [Fork]) -> List<u8> {
   spec plan = Outline.from_forks(forks)
@@ -20,14 +21,9 @@ pub fn pack(texts: [Str], forks: [Fork]) -> List<u8> {
   label_sizes = labels.label_sizes(texts, forks)
   header = header_for(texts, label_sizes)
 
-  // What comes before a fork is the forks that were listed before it, and the phrases before its
-  // own.
-  var shape = List.filled(header.shape_size(), u8(0))
-  for forks_before, fork in forks { write_bit(edit shape, forks_before + fork.first, 1) }
-
   var bytes = List<u8>()
   header.write(edit bytes)
-  bytes.append(shape)
+  bytes.append(pack_shape(header, forks))
   bytes.append(pack_entries(header, texts, label_sizes))
   for text in texts { bytes.extend(text) }
   bytes.put_le32(crc.crc32(0, bytes))
@@ -53,6 +49,28 @@ spec fn has_room(header: Header, texts: [Str], label_sizes: [Size]) -> Bool {
     and header.size == label_sizes.size
     and texts.sum(text => text.size) < 1 << header.end_width
     and every size in label_sizes { size < 1 << header.label_width }
+}
+
+fn pack_shape(header: Header, forks: [Fork]) -> List<u8> {
+  spec plan = Outline.from_forks(forks)
+  proved require plan.has_forks(forks, 0) and plan.size() == header.size
+  claim result.size == header.shape_size() and shape.spells(result, 0, plan)
+
+  // What comes before a fork is the forks that were listed before it, and the phrases before its
+  // own.
+  var bits = List.filled(header.shape_size(), u8(0))
+  proof outline.forks_are_in_range(plan, forks, 0)
+  for forks_before, fork in forks {
+    invariant bits.size == header.shape_size()
+    invariant every at in 0..8 * bits.size {
+      (bit_at(bits, at) == 1) == is_fork_bit(forks[..forks_before], at)
+    }
+
+    write_bit(edit bits, forks_before + fork.first, 1)
+  }
+
+  proof fork_bits_spell(bits, 0, plan, forks, 0)
+  bits
 }
 
 fn pack_entries(header: Header, texts: [Str], label_sizes: [Size]) -> List<u8> {

@@ -127,7 +127,9 @@ const weight_of_a_use = 1 << 48
 data Presses { earlier: PressTotal, later: PressTotal }
 
 // There are under 2^16 phrases, each weighs under 2^80, and a press costs under 2^16.
-type PressTotal = i128 where 0 <= it <= i128(1) << 112
+const max_press_total = i128(1) << 112
+
+type PressTotal = i128 where 0 <= it <= max_press_total
 
 // Item i is for the first i phrases.
 fn running_presses(counts: [u32], costs: Costs) -> List<Presses> {

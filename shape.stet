@@ -5,6 +5,11 @@
 
 must not panic
 
+part proofs/spelled_shape
+
+import cursor/low_bits
+import ./outline { Outline }
+
 pub type Side = earlier | later
 
 // The subtree that starts at bit `at`, and holds the phrases at first..end.
@@ -143,6 +148,27 @@ spec fn is_subtree(bits: [u8], from: Int, to: Int) -> Bool {
 pub spec fn Shape.has(self, node: Node) -> Bool {
   node.first < node.end <= @size
     and is_subtree(@bits, node.at, node.at + 2 * (node.end - node.first) - 1)
+}
+
+// The tree that a player finds by making choices from this node.
+pub spec fn Shape.outline(self, node: Node) -> Outline {
+  claim if @has(node) { result.size() == node.end - node.first }
+  decreases max(node.end - node.first, 0)
+
+  if not (@has(node) and node.is_fork()) { return :phrase }
+  :choice(@outline(@child(node, :earlier)), @outline(@child(node, :later)))
+}
+
+// Whether this tree is written at bit `at`, as the top of this file describes.
+pub spec fn spells(bits: [u8], at: Int, tree: Outline) -> Bool {
+  0 <= at < 8 * bits.size and match tree {
+    :phrase => low_bits.bit_at(bits, at) == 0
+    :choice(earlier, later) => {
+      low_bits.bit_at(bits, at) == 1
+        and spells(bits, at + 1, earlier)
+        and spells(bits, at + 2 * earlier.size(), later)
+    }
+  }
 }
 
 proof fn stride_is_right(bits: [u8], index: Int) {
