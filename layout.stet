@@ -85,3 +85,19 @@ pub proof fn entry_comes_before(header: Header, position: u16, later: u16) {
   require position < later
   claim header.label_size_at(position) + header.label_width <= header.text_end_at(later)
 }
+
+pub spec fn Header.has_entries(self, entries: [u8], texts: [Str], label_sizes: [Size]) -> Bool {
+  entries.size == @entries_size()
+    and texts.size == @size
+    and label_sizes.size == @size
+    and every position in 0..texts.size {
+      @has_entry(entries, u16(position), text_before(texts, position + 1), label_sizes[position])
+    }
+}
+
+pub spec fn joined(texts: [Str]) -> [u8] {
+  claim result.size == texts.sum(text => text.size)
+
+  last = texts.last() else return []
+  joined(texts[..texts.size - 1]) + last.bytes
+}

@@ -9,23 +9,42 @@ import ./layout { Header, Width }
 import ./outline { Outline }
 import ./search { Fork, max_phrases }
 import ./shape
+import ./tree { Tree }
 
 pub fn pack(texts: [Str], forks: [Fork]) -> List<u8> {
   spec plan = Outline.from_forks(forks)
   proved require plan.has_forks(forks, 0)
     and plan.size() == texts.size
     and texts.size <= max_phrases
+  claim Tree.open(result) returns opened
+    and opened.outline() == plan
+    and opened.has_texts(texts, labels.label_sizes(texts, forks))
 
   proof outline.forks_are_in_range(plan, forks, 0)
   proof outline.splits_differ(plan, forks, 0)
   label_sizes = labels.label_sizes(texts, forks)
   header = header_for(texts, label_sizes)
+  bits = pack_shape(header, forks)
+  entries = pack_entries(header, texts, label_sizes)
+  bytes = join_parts(header, bits, entries, texts)
+  proof tree.opens(bytes, header, bits, entries, plan, texts, label_sizes)
+  bytes
+}
+
+fn join_parts(header: Header, bits: [u8], entries: [u8], texts: [Str]) -> List<u8> {
+  claim tree.has_parts(result, header, bits, entries, layout.joined(texts))
 
   var bytes = List<u8>()
   header.write(edit bytes)
-  bytes.append(pack_shape(header, forks))
-  bytes.append(pack_entries(header, texts, label_sizes))
-  for text in texts { bytes.extend(text) }
+  bytes.extend(bits)
+  bytes.extend(entries)
+  spec before_text = bytes
+  for position, text in texts {
+    invariant bytes == before_text + layout.joined(texts[..position])
+
+    bytes.extend(text)
+  }
+
   bytes.put_le32(crc.crc32(0, bytes))
   bytes
 }
@@ -75,15 +94,7 @@ fn pack_shape(header: Header, forks: [Fork]) -> List<u8> {
 
 fn pack_entries(header: Header, texts: [Str], label_sizes: [Size]) -> List<u8> {
   proved require has_room(header, texts, label_sizes)
-  claim result.size == header.entries_size()
-  claim every position in 0..texts.size {
-    header.has_entry(
-      result,
-      u16(position),
-      layout.text_before(texts, position + 1),
-      label_sizes[position],
-    )
-  }
+  claim header.has_entries(result, texts, label_sizes)
 
   var entries = List.filled(header.entries_size(), u8(0)), text_end: Size = 0
   for position, text in texts {

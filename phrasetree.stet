@@ -45,6 +45,17 @@ BuildError is Shown {
 pub fn build(phrases: [Phrase], costs: Costs) -> Packed fails BuildError {
   claim succeeds == (1 <= phrases.size <= 65_535)
 
+  // The bytes open, and have just the given phrases, in their order. No other tree takes less
+  // effort than theirs, and that's the effort that's reported.
+  spec uses = phrases.map(phrase => phrase.uses)
+  claim if succeeds {
+    Tree.open(result.bytes) returns opened
+      and opened.size() == phrases.size
+      and (every position, phrase in phrases { opened.phrase(position) == phrase.text })
+      and opened.outline().is_best(uses, costs)
+      and opened.outline().total_effort(uses, costs) == result.total_effort
+  }
+
   if phrases.is_empty() { fail :no_phrases }
   if phrases.size > max_phrases { fail :too_many_phrases(phrases.size) }
 

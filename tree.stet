@@ -2,8 +2,11 @@
 
 must not panic
 
+part proofs/opening
+
 import crc
 import ./layout { Header }
+import ./outline { Outline }
 import ./shape { Shape }
 
 // It borrows its bytes. They're all checked when it's opened, so nothing can fail in mid-game.
@@ -64,8 +67,19 @@ pub fn Tree.phrase(self, position: Size) -> Str {
 // Returns the label of the fork that splits just before this phrase.
 internal fn Tree.label(self, position: Size) -> Str {
   require position < @size()
+  claim @phrase(position).starts_with(result)
 
   @phrases.label(u16(position)) else never
+}
+
+// The tree that a player finds by making choices.
+internal spec fn Tree.outline(self) -> Outline { @shape.outline(@shape.root()) }
+
+// It has just these phrases, in this order, and this many bytes of each make a label.
+internal spec fn Tree.has_texts(self, texts: [Str], label_sizes: [Size]) -> Bool {
+  @size() == texts.size and @size() == label_sizes.size and every position in 0..@size() {
+    @phrase(position) == texts[position] and @label(position).size == label_sizes[position]
+  }
 }
 
 fn Phrases.text_before(self, position: u16) -> Int? {
