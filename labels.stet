@@ -118,6 +118,9 @@ fn add_letters(edit letters: List<Char>, text: Str) {
 
 // There may be several, as in "ß". Going through upper case makes the Turkish "ı" match its "I".
 fn letters_of(char: Char) -> List<Char> {
+  claim never panics
+  claim terminates
+
   var letters = List<Char>()
   for part in unicode.fold_full(unicode.upper(unicode.nfkd("{char}"))).chars {
     if part.is_space() { letters.push(' ') } else if stands_alone(part) { letters.push(part) }

@@ -54,7 +54,7 @@ fn header_for(texts: [Str], label_sizes: [Size]) -> Header {
   proved require 1 <= texts.size <= max_phrases and label_sizes.size == texts.size
   claim has_room(result, texts, label_sizes)
 
-  text_size = u64(texts.sum(text => text.size))
+  text_size = u64(total_size(texts))
   longest_label = u64(label_sizes.max() else panic("a tree has a phrase"))
   Header {
     size: u16(texts.size),
@@ -62,6 +62,20 @@ fn header_for(texts: [Str], label_sizes: [Size]) -> Header {
     label_width: longest_label.bit_width(),
   }
 }
+
+fn total_size(texts: [Str]) -> Size {
+  claim result == texts.sum(text => text.size)
+
+  var total: Size = 0
+  for text in texts {
+    total = Size.of(Int(total) + text.size) else more_text_than_memory()
+  }
+
+  total
+}
+
+// That would take 2^56 bytes, but a proof can't know how large a machine is.
+pub fn more_text_than_memory() -> never { panic("the phrases have more text than fits in memory") }
 
 spec fn has_room(header: Header, texts: [Str], label_sizes: [Size]) -> Bool {
   header.size == texts.size

@@ -56,6 +56,9 @@ pub fn build(phrases: [Phrase], costs: Costs) -> Packed fails BuildError {
       and opened.outline().total_effort(uses, costs) == result.total_effort
   }
 
+  claim never panics except [pack.more_text_than_memory]
+  claim terminates
+
   if phrases.is_empty() { fail :no_phrases }
   if phrases.size > max_phrases { fail :too_many_phrases(phrases.size) }
 
