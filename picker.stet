@@ -3,6 +3,7 @@
 must not panic
 
 import ./cursor { Cursor }
+import ./outline { Outline }
 import ./tree { Tree }
 
 pub type Input = earlier | later | back | confirm
@@ -26,7 +27,7 @@ pub data Pick { position: Size, text: Str }
 pub type Outcome = moved | ignored | send(Pick)
 
 pub type Picker { pub readonly tree: Tree, cursor: Cursor }
-  claim @cursor.shape.size == @tree.size()
+  claim identical(@cursor.shape, @tree.shape)
 
 pub fn Picker.new(take tree: Tree) -> Picker {
   claim result.is_at_start() and identical(result.tree, tree)
@@ -36,6 +37,9 @@ pub fn Picker.new(take tree: Tree) -> Picker {
 }
 
 pub fn Picker.is_at_start(self) -> Bool { @cursor.is_at_root() }
+
+// The part of the tree that's still in play.
+internal spec fn Picker.outline(self) -> Outline { @cursor.shape.outline(@cursor.node) }
 
 pub fn Picker.prompt(self) -> Prompt {
   claim match result {

@@ -1,5 +1,6 @@
-// Laws about several presses. This file is only here for its proofs, and users can't import it.
+// Laws about several calls. This file is only here for its proofs, and users can't import it.
 
+import ./phrasetree { Costs, Phrase, Tree }
 import ./picker { Input, Outcome, Picker, Prompt }
 
 // The whole picker is restored, and not just its prompt, so this holds for any number of steps
@@ -49,6 +50,60 @@ pub fn send_phrase(edit picker: Picker, position: Size) -> Outcome {
   }
 
   picker.press(:confirm)
+}
+
+// A choice leads to that side of the tree whose effort `build` reports.
+fn choose_side(edit picker: Picker, input: Input) {
+  proved require picker.prompt() is :choose(_) and input is :earlier | :later
+  claim (old picker).prompt() is :choose(choice)
+    and (old picker).outline() is :choice(earlier, later)
+    and earlier.size() == choice.split - choice.first
+    and picker.outline() == if input is :earlier { earlier } else { later }
+
+  choose(edit picker, input)
+}
+
+// The presses that a player really makes to reach a phrase cost what that tree says they do.
+pub fn effort_to_reach(tree: Tree, position: Size, costs: Costs) -> Int {
+  require position < tree.size()
+  claim result == tree.outline().effort_to(position, costs)
+  claim never panics
+  claim terminates
+
+  var picker = Picker.new(tree), effort = 0
+  spec var first = 0
+  spec var end = tree.size()
+  while picker.prompt() is :choose(choice) {
+    invariant offers(picker.prompt(), first, end) and first <= position < end
+    invariant effort + picker.outline().effort_to(position - first, costs)
+      == tree.outline().effort_to(position, costs)
+    invariant 0 <= effort <= 65_535 * (tree.size() - (end - first))
+    decreases end - first
+
+    if position < choice.split {
+      choose_side(edit picker, :earlier)
+      effort += costs.earlier
+      spec end = choice.split
+    } else {
+      choose_side(edit picker, :later)
+      effort += costs.later
+      spec first = choice.split
+    }
+  }
+
+  effort
+}
+
+// From end to end: any phrase of any list can be sent, as it was given, whatever its count is.
+pub fn build_and_send(phrases: [Phrase], costs: Costs, position: Size) -> Bool {
+  require position < phrases.size <= 65_535
+  claim succeeds and result
+
+  bytes = phrasetree.build(phrases, costs).bytes
+  var picker = Picker.new(Tree.open(bytes))
+  send_phrase(edit picker, position) is :send(pick)
+    and pick.position == position
+    and pick.text == phrases[position].text
 }
 
 // Whether the phrases that are still in play are those at first..end.
