@@ -5,6 +5,7 @@
 
 must not panic
 
+import ./search { Fork }
 import ./shape { Node, Shape, Side }
 
 pub type Cursor { pub readonly shape: Shape, pub readonly node: Node }
@@ -88,5 +89,29 @@ proof fn one_step_further(shape: Shape, from: Node, fork: Node, side: Side) {
 
   if from != fork {
     one_step_further(shape, step_toward(shape, from, fork), fork, side)
+  }
+}
+
+// A cursor only ever stops at the forks of its shape's outline.
+pub proof fn is_at_outlined_fork(cursor: Cursor, fork: Fork) {
+  require cursor.node.is_fork(), fork == fork_at(cursor.shape, cursor.node)
+  claim cursor.shape.outline(cursor.shape.root()).has_fork(fork, 0)
+
+  leads_to_outlined_fork(cursor.shape, cursor.shape.root(), cursor.node)
+}
+
+pub spec fn fork_at(shape: Shape, node: Node) -> Fork {
+  require shape.has(node), node.is_fork()
+
+  Fork { first: node.first, split: shape.split(node), end: node.end }
+}
+
+proof fn leads_to_outlined_fork(shape: Shape, from: Node, to: Node) {
+  require shape.has(to), to.is_fork(), leads_to(shape, from, to)
+  claim shape.outline(from).has_fork(fork_at(shape, to), from.first)
+  decreases max(from.end - from.first, 0)
+
+  if from != to {
+    leads_to_outlined_fork(shape, step_toward(shape, from, to), to)
   }
 }

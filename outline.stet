@@ -61,6 +61,15 @@ pub spec fn Outline.is_as_good_as(self, other: Outline, counts: [u32], costs: Co
   }
 }
 
+// Whether this is one of the tree's choices, if its phrases start at `first`.
+pub spec fn Outline.has_fork(self, fork: Fork, first: Int) -> Bool {
+  :choice(earlier, later) = self else return false
+  split = first + earlier.size()
+  (fork.first == first and fork.split == split and fork.end == first + @size())
+    or earlier.has_fork(fork, first)
+    or later.has_fork(fork, split)
+}
+
 // Whether these are the forks of this tree, if its phrases start at `first`. Each is followed by
 // those on its earlier side, and then by those on its later side.
 pub spec fn Outline.has_forks(self, forks: [Fork], first: Int) -> Bool {
@@ -109,5 +118,15 @@ pub proof fn splits_differ(tree: Outline, forks: [Fork], first: Int) {
     splits_differ(later, forks[earlier.size()..], first + earlier.size())
     forks_are_in_range(earlier, forks[1..earlier.size()], first)
     forks_are_in_range(later, forks[earlier.size()..], first + earlier.size())
+  }
+}
+
+pub proof fn fork_is_listed(tree: Outline, forks: [Fork], first: Int, fork: Fork) {
+  require tree.has_forks(forks, first)
+  claim if tree.has_fork(fork, first) { forks.has(fork) }
+
+  if tree is :choice(earlier, later) {
+    fork_is_listed(earlier, forks[1..earlier.size()], first, fork)
+    fork_is_listed(later, forks[earlier.size()..], first + earlier.size(), fork)
   }
 }

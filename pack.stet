@@ -19,6 +19,7 @@ pub fn pack(texts: [Str], forks: [Fork]) -> List<u8> {
   claim Tree.open(result) returns opened
     and opened.outline() == plan
     and opened.has_texts(texts, labels.label_sizes(texts, forks))
+    and has_clear_labels(opened)
 
   proof outline.forks_are_in_range(plan, forks, 0)
   proof outline.splits_differ(plan, forks, 0)
@@ -28,7 +29,43 @@ pub fn pack(texts: [Str], forks: [Fork]) -> List<u8> {
   entries = pack_entries(header, texts, label_sizes)
   bytes = join_parts(header, bits, entries, texts)
   proof tree.opens(bytes, header, bits, entries, plan, texts, label_sizes)
+  proof if Tree.open(bytes) returns opened { labels_are_clear(opened, texts, label_sizes, forks) }
   bytes
+}
+
+// At each of the tree's forks, the label is a whole phrase, or else no phrase on the earlier side
+// seems to start with it.
+pub spec fn has_clear_labels(opened: Tree) -> Bool {
+  every fork: Fork {
+    if opened.outline().has_fork(fork, 0) { has_clear_label(opened, fork) }
+  }
+}
+
+spec fn has_clear_label(opened: Tree, fork: Fork) -> Bool {
+  if fork.split >= opened.size() { return false }
+  label = opened.label(fork.split)
+  label == opened.phrase(fork.split) or every position in fork.first..fork.split {
+    not labels.seems_to_start_with(opened.phrase(position), label)
+  }
+}
+
+proof fn labels_are_clear(opened: Tree, texts: [Str], label_sizes: [Size], forks: [Fork]) {
+  require opened.has_texts(texts, label_sizes), opened.outline().has_forks(forks, 0)
+  require every fork in forks {
+    fork.split < texts.size and labels.is_label(label_sizes[fork.split], fork, texts)
+  }
+
+  claim has_clear_labels(opened)
+
+  prove every fork in forks { has_clear_label(opened, fork) } by {
+    prove opened.label(fork.split).bytes == texts[fork.split][..label_sizes[fork.split]]
+  }
+
+  prove every fork: Fork {
+    if opened.outline().has_fork(fork, 0) { forks.has(fork) }
+  } by {
+    outline.fork_is_listed(opened.outline(), forks, 0, fork)
+  }
 }
 
 fn join_parts(header: Header, bits: [u8], entries: [u8], texts: [Str]) -> List<u8> {

@@ -56,6 +56,11 @@ pub fn build(phrases: [Phrase], costs: Costs) -> Packed fails BuildError {
       and opened.outline().total_effort(uses, costs) == result.total_effort
   }
 
+  // No label points to the wrong side. proved.stet says what that means at each prompt.
+  claim if succeeds {
+    Tree.open(result.bytes) returns opened and pack.has_clear_labels(opened)
+  }
+
   claim never panics except [pack.more_text_than_memory]
   claim terminates
 

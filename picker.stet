@@ -4,6 +4,7 @@ must not panic
 
 import ./cursor { Cursor }
 import ./outline { Outline }
+import ./search { Fork }
 import ./tree { Tree }
 
 pub type Input = earlier | later | back | confirm
@@ -88,4 +89,19 @@ pub fn Picker.press(edit self, input: Input) -> Outcome {
   }
 
   :moved
+}
+
+// Every choice that's shown is one of the tree's forks, with that fork's label.
+pub proof fn choice_is_in_tree(picker: Picker, choice: Choice) {
+  require picker.prompt() == :choose(choice)
+  claim picker.tree.outline()
+    .has_fork(Fork { first: choice.first, split: choice.split, end: choice.end }, 0)
+  claim choice.label == picker.tree.label(choice.split)
+  claim choice.is_shortened == (choice.label != picker.tree.phrase(choice.split))
+
+  cursor.is_at_outlined_fork(picker.cursor, Fork {
+    first: choice.first,
+    split: choice.split,
+    end: choice.end,
+  })
 }

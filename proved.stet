@@ -1,7 +1,9 @@
 // Laws about several calls. This file is only here for its proofs, and users can't import it.
 
-import ./phrasetree { Costs, Phrase, Tree }
-import ./picker { Input, Outcome, Picker, Prompt }
+import ./labels
+import ./pack
+import ./phrasetree { Choice, Costs, Phrase, Tree }
+import ./picker { Input, Outcome, Picker, Prompt, choice_is_in_tree }
 
 // The whole picker is restored, and not just its prompt, so this holds for any number of steps
 // back.
@@ -104,6 +106,54 @@ pub fn build_and_send(phrases: [Phrase], costs: Costs, position: Size) -> Bool {
   send_phrase(edit picker, position) is :send(pick)
     and pick.position == position
     and pick.text == phrases[position].text
+}
+
+// At any prompt of a tree that `build` made, the label is the first phrase on the later side, or a
+// start of it that no phrase on the earlier side has, or seems to have.
+pub proof fn label_points_to_its_side(picker: Picker, choice: Choice) {
+  spec tree = picker.tree
+
+  require pack.has_clear_labels(tree), picker.prompt() == :choose(choice)
+
+  claim tree.phrase(choice.split).starts_with(choice.label)
+  claim choice.is_shortened == (choice.label != tree.phrase(choice.split))
+  claim if choice.is_shortened {
+    every position in choice.first..choice.split {
+      not tree.phrase(position).starts_with(choice.label)
+        and not labels.seems_to_start_with(tree.phrase(position), choice.label)
+    }
+  }
+
+  choice_is_in_tree(picker, choice)
+  prove every position in choice.first..choice.split {
+    if tree.phrase(position).starts_with(choice.label) {
+      labels.seems_to_start_with(tree.phrase(position), choice.label)
+    }
+  } by {
+    labels.true_start_is_seen(tree.phrase(position), choice.label)
+  }
+}
+
+// If its phrases are sorted and none is repeated, a player who compares the one that they want with
+// the label, as with a dictionary's guide word, never takes the wrong side.
+pub proof fn label_is_a_guide_word(picker: Picker, choice: Choice, wanted: Size) {
+  spec tree = picker.tree
+
+  require pack.has_clear_labels(tree), picker.prompt() == :choose(choice)
+  require choice.first <= wanted < choice.end
+  require every j in 0..tree.size() {
+    every i in 0..j { tree.phrase(i) < tree.phrase(j) }
+  }
+
+  claim (tree.phrase(wanted) < choice.label) == (wanted < choice.split)
+
+  label_points_to_its_side(picker, choice)
+  start_sorts_alike(tree.phrase(wanted), tree.phrase(choice.split), choice.label)
+}
+
+proof fn start_sorts_alike(other: Str, phrase: Str, start: Str) {
+  require phrase.starts_with(start)
+  claim (other < start) == (other < phrase and not other.starts_with(start))
 }
 
 // Whether the phrases that are still in play are those at first..end.
