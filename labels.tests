@@ -1,3 +1,5 @@
+import random
+
 // The label that divides the last of the texts from all the others.
 fn last_label(texts: [Str]) -> Text {
   split = texts.size - 1
@@ -58,4 +60,54 @@ test "a ligature, a wide letter or a skin tone doesn't set a label apart" {
   expect last_label(["\u{fb01}re", "flank"]) == "fl"
   expect last_label(["ＧＯ", "good"]) == "goo"
   expect last_label(["👍 okay", "👍🏽 nice"]) == "👍🏽 n"
+}
+
+// The proofs take the letters as given, so these two tests check them.
+test "every character has the same letters in each of its cases and forms" {
+  set_time_limit(120s)
+  for code in 0..=0x10_ffff {
+    char = Char.of(u32(code)) else continue
+    text = "{char}"
+    for form in [unicode.lower(text), unicode.upper(text), unicode.nfd(text), unicode.nfkc(text)] {
+      if form != text {
+        expect (char, base_letters(form)) == (char, base_letters(text))
+      }
+    }
+  }
+}
+
+table Piece   | typed: Str | seen: Str {
+  plain       | "s"        | "s"
+  capital     | "S"        | "s"
+  sharp       | "ß"        | "ss"
+  accented    | "é"        | "e"
+  combined    | "E\u{301}" | "e"
+  space       | " "        | " "
+  no_break    | "\u{a0}"   | " "
+  soft_hyphen | "\u{ad}"   | ""
+  thumb       | "👍"       | "+"
+  toned_thumb | "👍🏽"       | "+"
+}
+
+fn as_typed(pieces: [Piece]) -> Text { pieces.map(piece => piece.typed).join("") }
+
+fn as_seen(pieces: [Piece]) -> Text { pieces.map(piece => piece.seen).join("") }
+
+test "a label is the shortest start that no earlier phrase is seen to have" (seed: u16) {
+  var rng = random.new(seed), phrases = List<List<Piece>>()
+  for _ in 0..2 + rng.below(100) {
+    phrases.push(List.filled_by(rng.below(10), _ => Piece.all[rng.below(Piece.all.size)]))
+  }
+
+  (earlier, later) = (phrases[..phrases.size - 1], phrases[phrases.size - 1])
+  var size = later.size
+  for shorter in reverse 0..later.size {
+    seen = as_seen(later[..shorter])
+    if not seen.ends_with(" ") and not earlier.any(phrase => as_seen(phrase).starts_with(seen)) {
+      size = shorter
+    }
+  }
+
+  texts = phrases.map(phrase => as_typed(phrase))
+  expect last_label(texts.map(text => text[..])) == as_typed(later[..size])
 }
