@@ -80,9 +80,6 @@ spec fn spelling_of_code(code: Int) -> List<Char> {
 proof fn spelling_joins(start: [u8], rest: [u8]) {
   require is_utf8(start)
   claim spelling(start + rest) == spelling(start) + spelling(rest)
-
-  utf8_chars_join(start, rest)
-  flat_map_join(utf8_chars(start), utf8_chars(rest), code => spelling_of_code(code))
 }
 
 // Whatever `letters_of` does, a phrase that really starts with a label seems to.

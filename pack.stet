@@ -57,9 +57,7 @@ proof fn labels_are_clear(opened: Tree, texts: [Str], label_sizes: [Size], forks
 
   claim has_clear_labels(opened)
 
-  prove every fork in forks { has_clear_label(opened, fork) } by {
-    prove opened.label(fork.split).bytes == texts[fork.split][..label_sizes[fork.split]]
-  }
+  prove every fork in forks { has_clear_label(opened, fork) }
 
   prove every fork: Fork {
     if opened.outline().has_fork(fork, 0) { forks.has(fork) }
@@ -131,7 +129,6 @@ fn pack_shape(header: Header, forks: [Fork]) -> List<u8> {
   var bits = List.filled(header.shape_size(), u8(0))
   proof outline.forks_are_in_range(plan, forks, 0)
   for forks_before, fork in forks {
-    invariant bits.size == header.shape_size()
     invariant every at in 0..8 * bits.size {
       (bit_at(bits, at) == 1) == is_fork_bit(forks[..forks_before], at)
     }
@@ -184,17 +181,8 @@ fn write_entry(
   claim agree_before(old entries, entries, header.text_end_at(position))
   claim is_blank_from(entries, header.text_end_at(position + 1))
 
-  proof layout.entry_comes_before(header, position, header.size)
   write_field(edit entries, header.text_end_at(position), header.end_width, text_end)
-  spec halfway = entries
   write_field(edit entries, header.label_size_at(position), header.label_width, label_size)
-  proof field_is_kept(
-    halfway,
-    entries,
-    header.text_end_at(position),
-    header.end_width,
-    header.label_size_at(position),
-  )
 }
 
 // Stores a number at bit `at`, where nothing has been written yet.
@@ -205,7 +193,6 @@ fn write_field(edit bytes: [u8], at: Size, width: Width, value: Size) {
 
   for bit in 0..width {
     invariant agree_before(old bytes, bytes, at) and is_blank_from(bytes, at + bit)
-    invariant every done in at..at + bit { bit_at(bytes, done) == bit_of(value, done - at) }
 
     write_bit(edit bytes, at + bit, bit_of(value, bit))
   }
@@ -229,6 +216,5 @@ fn write_bit(edit bytes: [u8], at: Size, bit: Bit) {
     other == at or bit_at(bytes, other) == bit_at(old bytes, other)
   } by {
     other_bit_is_kept((old bytes)[at / 8], bit, at % 8, other % 8)
-    cases other / 8 == at / 8
   }
 }

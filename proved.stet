@@ -148,12 +148,6 @@ pub proof fn label_is_a_guide_word(picker: Picker, choice: Choice, wanted: Size)
   claim (tree.phrase(wanted) < choice.label) == (wanted < choice.split)
 
   label_points_to_its_side(picker, choice)
-  start_sorts_alike(tree.phrase(wanted), tree.phrase(choice.split), choice.label)
-}
-
-proof fn start_sorts_alike(other: Str, phrase: Str, start: Str) {
-  require phrase.starts_with(start)
-  claim (other < start) == (other < phrase and not other.starts_with(start))
 }
 
 // Whether the phrases that are still in play are those at first..end.

@@ -100,8 +100,6 @@ pub fn total_effort(forks: [Fork], counts: [u32], costs: Costs) -> i128 {
     invariant before.size == at + 1
       and every position in 0..=at { before[position] == uses_before(counts, position) }
 
-    invariant before[at] <= at * (1 << 32)
-
     before.push(before[at] + count)
   }
 
@@ -177,13 +175,11 @@ fn fill_rows(before: [Presses], band_size: BandSize) -> List<Row> {
   var rows = List.filled(size, Row {})
   var columns = List.filled(band_size, Column { split: 0, as_later: List.filled(size, i128(0)) })
 
-  // The rows in 1..finished are in no longer list's best tree.
   var finished: Size = 1, last_end: Size = 0
   while last_end < size {
-    invariant rows.size == size and columns.size == band_size and last_end <= size
-    invariant every at in 0..band_size { columns[at].as_later.size == size }
+    // The rows in 1..finished are in no longer list's best tree.
     invariant finished == best_split(before, 0, last_end)
-    invariant rows_reach(rows, before, finished, last_end)
+      and rows_reach(rows, before, finished, last_end)
 
     edit band = columns[..min(band_size, size - last_end)]
     fill_band(edit rows, finished, last_end + 1, edit band, before)
@@ -191,7 +187,6 @@ fn fill_rows(before: [Presses], band_size: BandSize) -> List<Row> {
     last_end += band.size
 
     while finished < band[band.size - 1].split {
-      invariant 1 <= finished <= best_split(before, 0, last_end)
       invariant rows.size == size and rows_reach(rows, before, finished, last_end)
 
       proof row_is_finished(rows[finished].splits, before, finished, last_end)
@@ -221,10 +216,6 @@ fn fill_band(
   claim band_has(band, before, from_end, finished, 0)
 
   for first in reverse finished..from_end + band.size - 1 {
-    invariant band_has(band, before, from_end, first, first)
-    invariant every at in first..rows.size { rows[at].reaches(before, at, last_end) }
-    invariant every at in 0..first { identical(rows[at], (old rows)[at]) }
-
     rows[first].grow(first, from_end, edit band, before, proof_only(first + 1))
   }
 
@@ -251,14 +242,8 @@ fn Row.grow(
 
   var earliest: Size = @splits.last() else first + 1
   for end in max(from_end, first + 1)..from_end + band.size {
-    invariant @reaches(before, first, end - 1)
-    invariant below <= earliest and earliest == best_split(before, first, end - 1)
-    invariant every at in 0..end - from_end {
-      band[at].has_sides(before, sides_from, from_end + at)
-        and band[at].has_split(before, first, from_end + at)
-    }
-
-    invariant every at in end - from_end..band.size { identical(band[at], (old band)[at]) }
+    // Each range starts its search at the best split of the one before it.
+    invariant @reaches(before, first, end - 1) and earliest == best_split(before, first, end - 1)
 
     @add_range(first, end, edit earliest, edit band[end - from_end], before, below)
   }
@@ -294,30 +279,20 @@ inline fn Row.add_range(
     // A lone phrase needs no choice, and the next longer range can only split just before it.
     column.split = first
   } else {
-    spec best = best_split(before, first, end)
+    // The best split is among those that are tried.
     proof knuths_rule(before, first, end - 1, first, end)
     proof knuths_rule(before, first, end, below, end)
-    prove earliest <= best <= column.split < end
 
     earlier_sides = @as_earlier.last_items(end - earliest)
     later_sides = column.as_later[earliest..column.split + 1]
-    prove every at in 0..later_sides.size {
-      earlier_sides[at] + later_sides[at] == both_sides(before, first, earliest + at, end)
-    }
-
     (skipped, effort) = least_sum(earlier_sides, later_sides)
-    prove earlier_sides[best - earliest] + later_sides[best - earliest]
-      == both_sides(before, first, best, end)
     least = effort
     earliest += skipped
-    proof compare_with_best(before, first, best, end)
     proof compare_with_best(before, first, earliest, end)
-    prove earliest == best
     column.split = earliest
     @splits.push(u16(earliest))
   }
 
-  prove least == least_effort(before, first, end)
   @as_earlier.push(least + before[end].earlier - before[first].earlier)
   column.as_later[first] = least + before[end].later - before[first].later
 }

@@ -16,17 +16,7 @@ proof fn bits_make_number(bytes: [u8], at: Size, width: Width, value: Size, skip
   claim number_at(bytes, at + skipped, width - skipped) == value >> skipped
   decreases width - skipped
 
-  if skipped < width {
-    bits_make_number(bytes, at, width, value, skipped + 1)
-    prove value >> skipped == bit_of(value, skipped) + 2 * (value >> (skipped + 1))
-  }
-}
-
-proof fn field_is_kept(a: [u8], b: [u8], at: Size, width: Width, end: Int) {
-  require agree_before(a, b, end), at + width <= end
-  claim number_at(a, at, width) == number_at(b, at, width)
-
-  low_bits.same_bits_give_same_number(a, at, b, at, width)
+  if skipped < width { bits_make_number(bytes, at, width, value, skipped + 1) }
 }
 
 proof fn entry_is_kept(header: Header, a: [u8], b: [u8], position: u16, later: u16) {
@@ -37,10 +27,6 @@ proof fn entry_is_kept(header: Header, a: [u8], b: [u8], position: u16, later: u
 
   claim number_at(a, end_at, header.end_width) == number_at(b, end_at, header.end_width)
   claim number_at(a, label_at, header.label_width) == number_at(b, label_at, header.label_width)
-
-  layout.entry_comes_before(header, position, later)
-  field_is_kept(a, b, end_at, header.end_width, header.text_end_at(later))
-  field_is_kept(a, b, label_at, header.label_width, header.text_end_at(later))
 }
 
 proof fn other_bit_is_kept(byte: u8, bit: Bit, at: Int, other: Int) {

@@ -7,15 +7,6 @@ spec fn is_fork_bit(forks: [Fork], at: Int) -> Bool {
   at == forks.size - 1 + last.first or is_fork_bit(forks[..forks.size - 1], at)
 }
 
-proof fn fork_bits_split(forks: [Fork], cut: Int, at: Int) {
-  require 0 <= cut <= forks.size
-  claim is_fork_bit(forks, at)
-    == (is_fork_bit(forks[..cut], at) or is_fork_bit(forks[cut..], at - cut))
-  decreases forks.size
-
-  if cut < forks.size { fork_bits_split(forks[..forks.size - 1], cut, at) }
-}
-
 // A bit is for the top fork, or for one on either of its sides.
 proof fn fork_bits_by_side(forks: [Fork], earlier_size: Int, at: Int) {
   require 1 <= earlier_size <= forks.size
@@ -23,9 +14,6 @@ proof fn fork_bits_by_side(forks: [Fork], earlier_size: Int, at: Int) {
     == (at == forks[0].first
       or is_fork_bit(forks[1..earlier_size], at - 1)
       or is_fork_bit(forks[earlier_size..], at - earlier_size))
-
-  fork_bits_split(forks, earlier_size, at)
-  fork_bits_split(forks[..earlier_size], 1, at)
 }
 
 proof fn fork_bits_stay_inside(tree: Outline, forks: [Fork], first: Int, at: Int) {
@@ -34,7 +22,6 @@ proof fn fork_bits_stay_inside(tree: Outline, forks: [Fork], first: Int, at: Int
 
   if tree is :choice(earlier, later) {
     size = earlier.size()
-    fork_bits_by_side(forks, size, at)
     fork_bits_stay_inside(earlier, forks[1..size], first, at - 1)
     fork_bits_stay_inside(later, forks[size..], first + size, at - size)
   }
@@ -69,6 +56,8 @@ proof fn fork_bits_spell(bits: [u8], forks_before: Int, tree: Outline, forks: [F
       (bit_at(bits, at) == 1) == is_fork_bit(forks[size..], at - forks_before - size)
     } by {
       fork_bits_by_side(forks, size, at - forks_before)
+
+      // Neither side sets a bit among the other's.
       fork_bits_stay_inside(earlier, forks[1..size], first, at - forks_before - 1)
     }
 

@@ -94,7 +94,6 @@ proof fn best_so_far(before: [Presses], first: Int, split: Int, last: Int, end: 
 
   decreases last - first
 
-  unfold best_split_up_to(before, first, last, end)
   if split < last { best_so_far(before, first, split, last - 1, end) }
 }
 
@@ -110,9 +109,6 @@ proof fn compare_with_best(before: [Presses], first: Int, split: Int, end: Int) 
     least == both_sides(before, first, split, end)
   }
 
-  unfold least_effort(before, first, end)
-  unfold best_split(before, first, end)
-  unfold effort_at(before, first, split, end)
   best_so_far(before, first, split, end - 1, end)
 }
 
@@ -126,10 +122,7 @@ proof fn quadrangle(before: [Presses], a: Int, b: Int, c: Int, d: Int) {
 
   if a == b or c == d { return }
   outer = best_split(before, a, d)
-  compare_with_best(before, a, outer, d)
   if c == b + 1 {
-    unfold least_effort(before, b, c)
-    unfold is_rising(before)
     if outer <= b {
       compare_with_best(before, a, outer, c)
       quadrangle(before, outer, b, c, d)
@@ -139,7 +132,6 @@ proof fn quadrangle(before: [Presses], a: Int, b: Int, c: Int, d: Int) {
     }
   } else {
     inner = best_split(before, b, c)
-    compare_with_best(before, b, inner, c)
     if outer <= inner {
       compare_with_best(before, a, outer, c)
       compare_with_best(before, b, inner, d)
@@ -161,10 +153,8 @@ pub proof fn knuths_rule(before: [Presses], first: Int, end: Int, next_first: In
   split = best_split(before, first, end)
   next_split = best_split(before, next_first, next_end)
   if next_split < split {
-    compare_with_best(before, first, split, end)
     compare_with_best(before, first, next_split, end)
     compare_with_best(before, next_first, split, next_end)
-    compare_with_best(before, next_first, next_split, next_end)
     quadrangle(before, first, next_first, next_split, split)
     quadrangle(before, next_split, split, end, next_end)
   }

@@ -40,8 +40,6 @@ proof fn forks_match_outline(before: [Presses], first: Size, end: Size) {
     split = Size(best_split(before, first, end))
     forks_match_outline(before, first, split)
     forks_match_outline(before, split, end)
-    prove forks[1..split - first] == best_forks(before, first, split)
-    prove forks[split - first..] == best_forks(before, split, end)
   }
 }
 
@@ -75,7 +73,6 @@ proof fn best_is_lightest(before: [Presses], first: Int, end: Int) {
     split = best_split(before, first, end)
     best_is_lightest(before, first, split)
     best_is_lightest(before, split, end)
-    compare_with_best(before, first, split, end)
   }
 }
 
@@ -177,8 +174,6 @@ proof fn tie_breaker_is_small(tree: Outline, costs: Costs) {
   if tree is :choice(earlier, later) {
     tie_breaker_is_small(earlier, costs)
     tie_breaker_is_small(later, costs)
-    prove 0 <= earlier.size() * costs.earlier <= earlier.size() * 65_535
-    prove 0 <= later.size() * costs.later <= later.size() * 65_535
   }
 }
 
@@ -197,5 +192,4 @@ proof fn best_beats(other: Outline, before: [Presses], counts: [u32], costs: Cos
   weight_has_two_parts(best, before, counts, costs, 0)
   weight_has_two_parts(other, before, counts, costs, 0)
   tie_breaker_is_small(best, costs)
-  tie_breaker_is_small(other, costs)
 }

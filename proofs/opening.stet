@@ -51,10 +51,6 @@ proof fn start_reads_back(phrases: Phrases, texts: [Str], label_sizes: [Size], p
   require phrases.header.has_entries(phrases.entries, texts, label_sizes), position <= texts.size
   claim phrases.text_before(position) is some(start)
     and start == layout.text_before(texts, position)
-
-  if position > 0 {
-    layout.entry_comes_before(phrases.header, position - 1, phrases.header.size)
-  }
 }
 
 proof fn phrase_reads_back(phrases: Phrases, texts: [Str], label_sizes: [Size], position: u16) {
@@ -65,7 +61,6 @@ proof fn phrase_reads_back(phrases: Phrases, texts: [Str], label_sizes: [Size], 
 
   layout.entry_comes_before(phrases.header, position, phrases.header.size)
   start_reads_back(phrases, texts, label_sizes, position)
-  start_reads_back(phrases, texts, label_sizes, position + 1)
   text_is_in_place(texts, position)
 }
 

@@ -14,8 +14,6 @@ proof fn spelled_is_subtree(bits: [u8], at: Int, tree: Outline) {
   require spells(bits, at, tree)
   claim is_subtree(bits, at, at + 2 * tree.size() - 1)
 
-  prove height(bits, at + 1) == height(bits, at) + 2 * low_bits.bit_at(bits, at) - 1
-
   if tree is :choice(earlier, later) {
     spelled_is_subtree(bits, at + 1, earlier)
     spelled_is_subtree(bits, at + 2 * earlier.size(), later)

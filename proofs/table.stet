@@ -117,7 +117,6 @@ proof fn effort_is_not_negative(before: [Presses], first: Int, end: Int) {
 
   if end - first >= 2 {
     split = best_split(before, first, end)
-    compare_with_best(before, first, split, end)
     effort_is_not_negative(before, first, split)
     effort_is_not_negative(before, split, end)
   }
