@@ -65,30 +65,6 @@ fn label_size(fork: Fork, texts: [Str], spellings: [List<Char>]) -> Size {
   size
 }
 
-spec fn spelling(text: [u8]) -> [Char] {
-  opaque
-
-  utf8_chars(text).flat_map(code => spelling_of_code(code))
-}
-
-spec fn spelling_of_code(code: Int) -> List<Char> {
-  if not (0 <= code < 0xd800 or 0xe000 <= code <= 0x10_ffff) { return [] }
-  char = Char(u32(code))
-  if char is ' '..='~' { [char.lower_ascii()] } else { letters_of(char) }
-}
-
-proof fn spelling_joins(start: [u8], rest: [u8]) {
-  require is_utf8(start)
-  claim spelling(start + rest) == spelling(start) + spelling(rest)
-}
-
-// Whatever `letters_of` does, a phrase that really starts with a label seems to.
-pub proof fn true_start_is_seen(phrase: Str, label: Str) {
-  claim if phrase.starts_with(label) { seems_to_start_with(phrase, label) }
-
-  if phrase.starts_with(label) { spelling_joins(label, phrase[label.size..]) }
-}
-
 // Returns the letters that a player can be sure to tell apart. They'd take "g" to cover "Good
 // game", and can't see a soft hyphen or which kind of space was typed.
 fn base_letters(text: Str) -> List<Char> {
@@ -163,4 +139,29 @@ fn size_past(text: Str, shared: Size) -> Size {
   }
 
   size
+}
+
+// What `base_letters` returns. A character's letters don't depend on its neighbors.
+spec fn spelling(text: [u8]) -> [Char] {
+  opaque
+
+  utf8_chars(text).flat_map(code => spelling_of_code(code))
+}
+
+spec fn spelling_of_code(code: Int) -> List<Char> {
+  if not (0 <= code < 0xd800 or 0xe000 <= code <= 0x10_ffff) { return [] }
+  char = Char(u32(code))
+  if char is ' '..='~' { [char.lower_ascii()] } else { letters_of(char) }
+}
+
+proof fn spelling_joins(start: [u8], rest: [u8]) {
+  require is_utf8(start)
+  claim spelling(start + rest) == spelling(start) + spelling(rest)
+}
+
+// Whatever `letters_of` does, a phrase that really starts with a label seems to.
+pub proof fn true_start_is_seen(phrase: Str, label: Str) {
+  claim if phrase.starts_with(label) { seems_to_start_with(phrase, label) }
+
+  if phrase.starts_with(label) { spelling_joins(label, phrase[label.size..]) }
 }

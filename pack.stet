@@ -33,39 +33,6 @@ pub fn pack(texts: [Str], forks: [Fork]) -> List<u8> {
   bytes
 }
 
-// At each of the tree's forks, the label is a whole phrase, or else no phrase on the earlier side
-// seems to start with it.
-pub spec fn has_clear_labels(opened: Tree) -> Bool {
-  every fork: Fork {
-    if opened.outline().has_fork(fork, 0) { has_clear_label(opened, fork) }
-  }
-}
-
-spec fn has_clear_label(opened: Tree, fork: Fork) -> Bool {
-  if fork.split >= opened.size() { return false }
-  label = opened.label(fork.split)
-  label == opened.phrase(fork.split) or every position in fork.first..fork.split {
-    not labels.seems_to_start_with(opened.phrase(position), label)
-  }
-}
-
-proof fn labels_are_clear(opened: Tree, texts: [Str], label_sizes: [Size], forks: [Fork]) {
-  require opened.has_texts(texts, label_sizes), opened.outline().has_forks(forks, 0)
-  require every fork in forks {
-    fork.split < texts.size and labels.is_label(label_sizes[fork.split], fork, texts)
-  }
-
-  claim has_clear_labels(opened)
-
-  prove every fork in forks { has_clear_label(opened, fork) }
-
-  prove every fork: Fork {
-    if opened.outline().has_fork(fork, 0) { forks.has(fork) }
-  } by {
-    outline.fork_is_listed(opened.outline(), forks, 0, fork)
-  }
-}
-
 fn join_parts(header: Header, bits: [u8], entries: [u8], texts: [Str]) -> List<u8> {
   claim tree.has_parts(result, header, bits, entries, layout.joined(texts))
 
@@ -216,5 +183,38 @@ fn write_bit(edit bytes: [u8], at: Size, bit: Bit) {
     other == at or bit_at(bytes, other) == bit_at(old bytes, other)
   } by {
     other_bit_is_kept((old bytes)[at / 8], bit, at % 8, other % 8)
+  }
+}
+
+// At each of the tree's forks, the label is a whole phrase, or else no phrase on the earlier side
+// seems to start with it.
+pub spec fn has_clear_labels(opened: Tree) -> Bool {
+  every fork: Fork {
+    if opened.outline().has_fork(fork, 0) { has_clear_label(opened, fork) }
+  }
+}
+
+spec fn has_clear_label(opened: Tree, fork: Fork) -> Bool {
+  if fork.split >= opened.size() { return false }
+  label = opened.label(fork.split)
+  label == opened.phrase(fork.split) or every position in fork.first..fork.split {
+    not labels.seems_to_start_with(opened.phrase(position), label)
+  }
+}
+
+proof fn labels_are_clear(opened: Tree, texts: [Str], label_sizes: [Size], forks: [Fork]) {
+  require opened.has_texts(texts, label_sizes), opened.outline().has_forks(forks, 0)
+  require every fork in forks {
+    fork.split < texts.size and labels.is_label(label_sizes[fork.split], fork, texts)
+  }
+
+  claim has_clear_labels(opened)
+
+  prove every fork in forks { has_clear_label(opened, fork) }
+
+  prove every fork: Fork {
+    if opened.outline().has_fork(fork, 0) { forks.has(fork) }
+  } by {
+    outline.fork_is_listed(opened.outline(), forks, 0, fork)
   }
 }

@@ -9,6 +9,8 @@
 //   earliest.
 // - So a range that starts inside the earlier side of the best tree for 0..end, and reaches `end`,
 //   is in no best tree of a longer list either. It isn't worked out, and its memory is freed.
+//
+// proofs/knuth.stet proves the first of those, and proofs/table.stet the second.
 
 part proofs/knuth, proofs/table, proofs/least_effort
 
