@@ -65,22 +65,44 @@ that we know is a first phrase that's used more than all the rest together. That
 170 MB for 5,000 phrases, 11 s and 2.5 GB for 20,000, and would need about 26 GB for 65,535.
 
 ## What's proved
-These hold for any bytes that `Tree.open` accepts (picker.stet and proved.stet).
+**For any list and any costs** (`build` in phrasetree.stet, and proved.stet):
+- `build` finishes without a panic, if it has the memory, and refuses only a list that's empty or
+  too long.
+- Its bytes open, and hold just the given phrases, in their order. Each one can be sent, whatever
+  its count is.
+- No other order-keeping tree takes less total effort than the one in those bytes. If another takes
+  the same, it takes no less to reach every phrase once. outline.stet defines a tree and its effort,
+  and shares no code with the search.
+- `total_effort` is that tree's, and the presses that a player makes to reach each phrase cost what
+  it counts for them.
+- At every choice, the label is the first phrase on the later side, or a start of it. If it's
+  shortened, no phrase on the earlier side starts with it, either byte for byte or once both are
+  reduced to their base letters. Which letters those are is only tested.
+- If the list is sorted by its bytes and has no repeats, a phrase that's still in play sorts before
+  the label just when it's on the earlier side.
+
+**For any bytes that `Tree.open` accepts** (picker.stet and proved.stet):
 - Every phrase in the tree can be reached from the first prompt, and sent.
 - A choice keeps just the phrases before its split, or just the rest, in the tree's order.
 - Backing up after a choice restores the whole picker, and so exactly the previous prompt.
 - A phrase is sent when its prompt is confirmed, and at no other time. It's the one that was shown.
 
-Whatever the bytes are, opening them, prompting and pressing never panic, hang or use the heap. And
-`build` refuses only a list that's empty or too long.
+Whatever the bytes are, opening them, prompting and pressing never panic, hang or use the heap.
+`Tree.open` doesn't check that a tree from another writer is the best one, or has helpful labels.
 
 ## What's only tested
-- No other order-keeping tree takes less effort. The search is compared with every possible tree for
-  up to 7 phrases, and with a plain search for up to 70. At 5,000 it's compared with the answer for
-  equal counts, and with its own answer for a list's mirror image.
-- `build` finishes, and writes bytes that open, with that tree and the given phrases in their order.
-- A player who goes by the labels alone finds every phrase, in a list with no repeats.
+- Base letters leave out what a player can't rely on seeing, such as case, accents and invisible
+  characters. NOTES.md has the list. Every Unicode character is tried in its other cases and forms.
+- A label is no longer than it has to be, and doesn't stop at a space or inside a character that a
+  person sees. The proofs would allow every label to be a whole phrase.
+- Ties that remain go to the earliest split. test/every_split.stet compares whole trees with those
+  of a search that skips nothing, for up to 2,000 phrases.
+- The bytes are laid out as layout.stet describes, which matters if you write your own reader. The
+  proofs only show that this package's reader and writer agree.
 - Bytes with a flipped bit, or that are cut short, are refused.
+
+Beside the proofs, test/real_lists.stet builds lists of up to 65,535 phrases or 17 MB of text, visits
+every prompt by its label, backs up to it, and sends every phrase. Time and memory are only measured.
 
 ## What's checked at run time
 A cost that's out of range, or a position past the end in `tree.phrase`, is the caller's mistake, and
