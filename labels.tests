@@ -62,6 +62,13 @@ test "a ligature, a wide letter or a skin tone doesn't set a label apart" {
   expect last_label(["👍 okay", "👍🏽 nice"]) == "👍🏽 n"
 }
 
+test "a stray space doesn't set a label apart" {
+  expect last_label(["regroup", " reload"]) == " rel"
+  expect last_label([" regroup", "reload"]) == "rel"
+  expect last_label(["go left", "go  low"]) == "go  lo"
+  expect last_label(["go  left", "go low"]) == "go lo"
+}
+
 // The proofs take the letters as given, so these two tests check them.
 test "every character has the same letters in each of its cases and forms" {
   set_time_limit(120s)
