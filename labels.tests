@@ -69,7 +69,7 @@ test "a stray space doesn't set a label apart" {
   expect last_label(["go  left", "go low"]) == "go lo"
 }
 
-// The proofs take the letters as given, so these two tests check them.
+// The proofs take the letters as given, so the tests below check them.
 test "every character has the same letters in each of its cases and forms" {
   set_time_limit(120s)
   for code in 0..=0x10_ffff {
@@ -100,12 +100,17 @@ fn as_typed(pieces: [Piece]) -> Text { pieces.map(piece => piece.typed).join("")
 
 fn as_seen(pieces: [Piece]) -> Text { pieces.map(piece => piece.seen).join("") }
 
-test "a label is the shortest start that no earlier phrase is seen to have" (seed: u16) {
+fn random_phrases(seed: u16) -> List<List<Piece>> {
   var rng = random.new(seed), phrases = List<List<Piece>>()
   for _ in 0..2 + rng.below(100) {
     phrases.push(List.filled_by(rng.below(10), _ => Piece.all[rng.below(Piece.all.size)]))
   }
 
+  phrases
+}
+
+test "a label is the shortest start that no earlier phrase is seen to have" (seed: u16) {
+  phrases = random_phrases(seed)
   (earlier, later) = (phrases[..phrases.size - 1], phrases[phrases.size - 1])
   var size = later.size
   for shorter in reverse 0..later.size {
@@ -117,4 +122,21 @@ test "a label is the shortest start that no earlier phrase is seen to have" (see
 
   texts = phrases.map(phrase => as_typed(phrase))
   expect last_label(texts.map(text => text[..])) == as_typed(later[..size])
+}
+
+// Nobody can count spaces on a screen, or see one at either end of a text.
+fn as_read(pieces: [Piece]) -> Text { as_seen(pieces).words().list().join(" ") }
+
+test "no earlier phrase reads as if it starts with a shortened label" (seed: u16) {
+  phrases = random_phrases(seed)
+  (earlier, later) = (phrases[..phrases.size - 1], phrases[phrases.size - 1])
+  texts = phrases.map(phrase => as_typed(phrase))
+  label = last_label(texts.map(text => text[..]))
+  for size in 0..later.size {
+    if as_typed(later[..size]) == label {
+      for phrase in earlier {
+        expect not as_read(phrase).starts_with(as_read(later[..size]))
+      }
+    }
+  }
 }
