@@ -66,7 +66,7 @@ fn label_size(fork: Fork, texts: [Str], spellings: [List<Char>]) -> Size {
 }
 
 // Returns the letters that a player can be sure to tell apart. They'd take "g" to cover "Good
-// game", and can't see a soft hyphen or which kind of space was typed.
+// game", and can't see a soft hyphen or count spaces.
 fn base_letters(text: Str) -> List<Char> {
   claim result == spelling(text)
 
@@ -81,9 +81,9 @@ fn add_letters(edit letters: List<Char>, text: Str) {
   for char in text.chars {
     invariant letters + spelling(_rest) == old letters + spelling(text)
 
-    if char is ' '..='~' {
+    if char is '!'..='~' {
       letters.push(char.lower_ascii())
-    } else {
+    } else if char != ' ' {
       letters.append(letters_of(char))
     }
   }
@@ -96,7 +96,7 @@ fn letters_of(char: Char) -> List<Char> {
 
   var letters = List<Char>()
   for part in unicode.fold_full(unicode.upper(unicode.nfkd("{char}"))).chars {
-    if part.is_space() { letters.push(' ') } else if stands_alone(part) { letters.push(part) }
+    if stands_alone(part) { letters.push(part) }
   }
 
   letters
@@ -106,6 +106,7 @@ fn letters_of(char: Char) -> List<Char> {
 fn stands_alone(char: Char) -> Bool {
   is_skin_tone = char is '\u{1f3fb}'..='\u{1f3ff}'
   unicode.char_width(char) > 0
+    and not char.is_space()
     and not unicode.is_default_ignorable(char)
     and unicode.category(char) is not :spacing_mark
     and not is_skin_tone
@@ -121,14 +122,13 @@ fn letters_in_common(a: [Char], b: [Char]) -> Size {
   count
 }
 
-// Returns the bytes in the fewest whole characters that have more than `shared` letters. A space
-// wouldn't show at the end of a label, so it goes on past those.
+// Returns the bytes in the fewest whole characters that have more than `shared` letters.
 fn size_past(text: Str, shared: Size) -> Size {
   claim text.is_boundary(result)
   claim result == text.size or spelling(text[..result]).size > shared
 
   var size: Size = 0, letters = List<Char>()
-  while size < text.size and (letters.size <= shared or letters.last() == ' ') {
+  while size < text.size and letters.size <= shared {
     invariant text.is_boundary(size) and letters == spelling(text[..size])
     decreases text.size - size
 
@@ -151,7 +151,11 @@ spec fn spelling(text: [u8]) -> [Char] {
 spec fn spelling_of_code(code: Int) -> List<Char> {
   if not (0 <= code < 0xd800 or 0xe000 <= code <= 0x10_ffff) { return [] }
   char = Char(u32(code))
-  if char is ' '..='~' { [char.lower_ascii()] } else { letters_of(char) }
+  match char {
+    '!'..='~' => [char.lower_ascii()]
+    ' ' => []
+    else => letters_of(char)
+  }
 }
 
 proof fn spelling_joins(start: [u8], rest: [u8]) {

@@ -100,6 +100,8 @@ fn as_typed(pieces: [Piece]) -> Text { pieces.map(piece => piece.typed).join("")
 
 fn as_seen(pieces: [Piece]) -> Text { pieces.map(piece => piece.seen).join("") }
 
+fn as_spelled(pieces: [Piece]) -> Text { as_seen(pieces).replace(" ", "") }
+
 fn random_phrases(seed: u16) -> List<List<Piece>> {
   var rng = random.new(seed), phrases = List<List<Piece>>()
   for _ in 0..2 + rng.below(100) {
@@ -114,10 +116,8 @@ test "a label is the shortest start that no earlier phrase is seen to have" (see
   (earlier, later) = (phrases[..phrases.size - 1], phrases[phrases.size - 1])
   var size = later.size
   for shorter in reverse 0..later.size {
-    seen = as_seen(later[..shorter])
-    if not seen.ends_with(" ") and not earlier.any(phrase => as_seen(phrase).starts_with(seen)) {
-      size = shorter
-    }
+    start = as_spelled(later[..shorter])
+    if not earlier.any(phrase => as_spelled(phrase).starts_with(start)) { size = shorter }
   }
 
   texts = phrases.map(phrase => as_typed(phrase))
