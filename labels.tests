@@ -69,6 +69,12 @@ test "a stray space doesn't set a label apart" {
   expect last_label(["go  left", "go low"]) == "go lo"
 }
 
+test "a kind of apostrophe, quotation mark or dash doesn't set a label apart" {
+  expect last_label(["I'm hit", "I\u{2019}m out"]) == "I\u{2019}m o"
+  expect last_label(["say \"no\"", "say \u{201c}nice\u{201d}"]) == "say \u{201c}ni"
+  expect last_label(["re-arm", "re\u{2011}load"]) == "re\u{2011}l"
+}
+
 // The proofs take the letters as given, so the tests below check them.
 test "every character has the same letters in each of its cases and forms" {
   set_time_limit(120s)
