@@ -89,6 +89,17 @@ test "every character has the same letters in each of its cases and forms" {
   }
 }
 
+test "no space or punctuation mark in Unicode is enough to set a label apart" {
+  ranges = unicode.category_ranges(each("Z", "P", "Sk")) else panic("those are categories")
+  for range in ranges.chunks(2) {
+    for code in range[0]..=range[1] {
+      mark = Char(u32(code))
+      expect last_label(["regroup", "re{mark}load"]) == "re{mark}l"
+      expect last_label(["re{mark}lax", "reload"]) == "relo"
+    }
+  }
+}
+
 table Piece   | typed: Str | seen: Str {
   plain       | "s"        | "s"
   capital     | "S"        | "s"
@@ -98,6 +109,10 @@ table Piece   | typed: Str | seen: Str {
   space       | " "        | " "
   no_break    | "\u{a0}"   | " "
   soft_hyphen | "\u{ad}"   | ""
+  apostrophe  | "'"        | "'"
+  curly       | "\u{2019}" | "'"
+  acute       | "\u{b4}"   | "'"
+  backtick    | "`"        | "'"
   thumb       | "👍"       | "+"
   toned_thumb | "👍🏽"       | "+"
 }
