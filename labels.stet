@@ -66,7 +66,7 @@ fn label_size(fork: Fork, texts: [Str], spellings: [List<Char>]) -> Size {
 }
 
 // Returns the letters that a player can be sure to tell apart. They'd take "g" to cover "Good
-// game", and can't see a soft hyphen or count spaces.
+// game", and can't see a soft hyphen, count spaces or tell one kind of apostrophe from another.
 fn base_letters(text: Str) -> List<Char> {
   claim result == spelling(text)
 
@@ -81,7 +81,7 @@ fn add_letters(edit letters: List<Char>, text: Str) {
   for char in text.chars {
     invariant letters + spelling(_rest) == old letters + spelling(text)
 
-    if char is '!'..='~' {
+    if char is 'a'..='z' | 'A'..='Z' | '0'..='9' {
       letters.push(char.lower_ascii())
     } else if char != ' ' {
       letters.append(letters_of(char))
@@ -96,20 +96,23 @@ fn letters_of(char: Char) -> List<Char> {
 
   var letters = List<Char>()
   for part in unicode.fold_full(unicode.upper(unicode.nfkd("{char}"))).chars {
-    if stands_alone(part) { letters.push(part) }
+    if counts_as_letter(part) { letters.push(part) }
   }
 
   letters
 }
 
-// False for what's invisible, or only changes the look of the character before it.
-fn stands_alone(char: Char) -> Bool {
-  is_skin_tone = char is '\u{1f3fb}'..='\u{1f3ff}'
-  unicode.char_width(char) > 0
-    and not char.is_space()
-    and not unicode.is_default_ignorable(char)
-    and unicode.category(char) is not :spacing_mark
-    and not is_skin_tone
+// Digits, emoji and most other symbols count. A skin tone is a modifier symbol, like a backtick.
+fn counts_as_letter(char: Char) -> Bool {
+  match unicode.category(char) {
+    :uppercase_letter | :lowercase_letter | :titlecase_letter | :modifier_letter => true
+    :decimal_number | :letter_number | :other_number => true
+    :math_symbol | :currency_symbol | :other_symbol | :private_use => true
+    :other_letter | :unassigned => {
+      unicode.char_width(char) > 0 and not unicode.is_default_ignorable(char)
+    }
+    else => false
+  }
 }
 
 fn letters_in_common(a: [Char], b: [Char]) -> Size {
@@ -152,7 +155,7 @@ spec fn spelling_of_code(code: Int) -> List<Char> {
   if not (0 <= code < 0xd800 or 0xe000 <= code <= 0x10_ffff) { return [] }
   char = Char(u32(code))
   match char {
-    '!'..='~' => [char.lower_ascii()]
+    'a'..='z' | 'A'..='Z' | '0'..='9' => [char.lower_ascii()]
     ' ' => []
     else => letters_of(char)
   }

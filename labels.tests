@@ -121,7 +121,7 @@ fn as_typed(pieces: [Piece]) -> Text { pieces.map(piece => piece.typed).join("")
 
 fn as_seen(pieces: [Piece]) -> Text { pieces.map(piece => piece.seen).join("") }
 
-fn as_spelled(pieces: [Piece]) -> Text { as_seen(pieces).replace(" ", "") }
+fn as_spelled(pieces: [Piece]) -> Text { as_seen(pieces).replace(" ", "").replace("'", "") }
 
 fn random_phrases(seed: u16) -> List<List<Piece>> {
   var rng = random.new(seed), phrases = List<List<Piece>>()
