@@ -75,6 +75,12 @@ test "a kind of apostrophe, quotation mark or dash doesn't set a label apart" {
   expect last_label(["re-arm", "re\u{2011}load"]) == "re\u{2011}l"
 }
 
+test "a stroke through a letter, or its twin in another alphabet, doesn't set a label apart" {
+  expect last_label(["ost", "øl her"]) == "øl"
+  expect last_label(["lato", "łuk"]) == "łu"
+  expect last_label(["Cover me", "Стой"]) == "Ст"
+}
+
 // The proofs take the letters as given, so the tests below check them.
 test "every character has the same letters in each of its cases and forms" {
   set_time_limit(120s)
