@@ -106,17 +106,43 @@ test "no space or punctuation mark in Unicode is enough to set a label apart" {
   }
 }
 
+test "letters of the same shape don't set a label apart" {
+  // Each group's letters are from different alphabets: Latin, Cyrillic or Greek.
+  groups = "AАΑ BВΒ CС EЕΕ HНΗ IІΙ JЈ KКΚ MМΜ NΝ OОΟ PРΡ SЅ TТΤ XХΧ YУΥ ZΖ ГΓ ПΠ ФΦ"
+  for group in groups.words() {
+    for first in group.chars {
+      for second in group.chars {
+        expect last_label(["{first}rm", "{second}dd"]) == "{second}d"
+      }
+    }
+  }
+}
+
+test "any two letters of one alphabet set a label apart" {
+  alphabet = each(
+    "abcdefghijklmnopqrstuvwxyz",
+    "абвгдежзиклмнопрстуфхцчшщъыьэюя",
+    "αβγδεζηθικλμνξοπρστυφχψω",
+  ).char_list()
+  for at, second in alphabet {
+    for first in alphabet[..at] { expect last_label(["{first}rm", "{second}dd"]) == "{second}" }
+  }
+}
+
 table Piece   | typed: Str | seen: Str {
   plain       | "s"        | "s"
   capital     | "S"        | "s"
   sharp       | "ß"        | "ss"
   accented    | "é"        | "e"
   combined    | "E\u{301}" | "e"
+  cyrillic    | "\u{415}"  | "e"
+  greek       | "\u{395}"  | "e"
   space       | " "        | " "
   no_break    | "\u{a0}"   | " "
   soft_hyphen | "\u{ad}"   | ""
   apostrophe  | "'"        | "'"
   curly       | "\u{2019}" | "'"
+  letter_like | "\u{2bc}"  | "'"
   acute       | "\u{b4}"   | "'"
   backtick    | "`"        | "'"
   thumb       | "👍"       | "+"
