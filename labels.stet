@@ -3,6 +3,7 @@
 // A label is the start of the first phrase on the later side: just enough that no phrase on the
 // earlier side starts the same way. In a sorted list, that's a dictionary's guide word.
 
+import text_search
 import unicode
 import ./search { Fork }
 
@@ -96,10 +97,38 @@ fn letters_of(char: Char) -> List<Char> {
 
   var letters = List<Char>()
   for part in unicode.fold_full(unicode.upper(unicode.nfkd("{char}"))).chars {
-    if counts_as_letter(part) { letters.push(part) }
+    // This drops the accents that Unicode doesn't split off, as in "ø" and "ł".
+    for plain in text_search.fold("{part}").chars {
+      if counts_as_letter(plain) { letters.push(look_alike(plain)) }
+    }
   }
 
   letters
+}
+
+// Cyrillic and Greek letters whose capitals have the same shape as those of another alphabet.
+table look_alike(letter: Char) -> Char {
+  'а' or 'α' => 'a'
+  'в' or 'β' => 'b'
+  'с'        => 'c'
+  'е' or 'ε' => 'e'
+  'н' or 'η' => 'h'
+  'і' or 'ι' => 'i'
+  'ј'        => 'j'
+  'к' or 'κ' => 'k'
+  'м' or 'μ' => 'm'
+  'ν'        => 'n'
+  'о' or 'ο' => 'o'
+  'р' or 'ρ' => 'p'
+  'ѕ'        => 's'
+  'т' or 'τ' => 't'
+  'х' or 'χ' => 'x'
+  'у' or 'υ' => 'y'
+  'ζ'        => 'z'
+  'γ'        => 'г'
+  'π'        => 'п'
+  'φ'        => 'ф'
+  else       => letter
 }
 
 // Digits, emoji and most other symbols count. A skin tone is a modifier symbol, like a backtick.
