@@ -81,6 +81,12 @@ test "a stroke through a letter, or its twin in another alphabet, doesn't set a 
   expect last_label(["Cover me", "Стой"]) == "Ст"
 }
 
+test "a label doesn't cut a number short, or off from its unit" {
+  expect last_label(["slot 8", "slot 9", "slot 10"]) == "slot 10"
+  expect last_label(["buy 900 arrows", "buy 1,000 arrows"]) == "buy 1,000 a"
+  expect last_label(["wait 30 seconds", "wait 2 minutes"]) == "wait 2 m"
+}
+
 // The proofs take the letters as given, so the tests below check them.
 test "every character has the same letters in each of its cases and forms" {
   set_time_limit(120s)
