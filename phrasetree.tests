@@ -83,6 +83,25 @@ test "in a sorted list, comparing with the label finds every phrase" (seed: u16)
   )
 }
 
+fn number_in(label: Str) -> Int? { label.bytes.filter(byte => byte.is_digit()).to_int() }
+
+test "in a list that's in numeric order, comparing numbers finds every phrase" (
+  first: u32,
+  rest: List<u32>,
+  has_commas: Bool,
+) {
+  amounts = Set.of([first] + rest).keys().map(amount => Int(amount)).sorted()
+  phrases = amounts.map(amount => {
+    number = if has_commas { amount.with_commas() } else { "{amount}" }
+    Phrase { text: "buy {number} arrows", uses: 1 }
+  })
+
+  bytes = build(phrases, sip_and_puff).bytes
+  _ = send_all(bytes, phrases, sip_and_puff, (position, choice) => {
+    number_in(choice.label) is some(shown) and amounts[position] >= shown
+  })
+}
+
 test "in any order, the first phrase that fits the label starts the later side" (seed: u16) {
   phrases = confusable_phrases(seed)
   bytes = build(phrases, sip_and_puff).bytes
