@@ -28,6 +28,7 @@
 - Phrases are stored exactly as given, even if they're empty or repeated. A label can't tell repeats
   apart, or phrases that look the same, but the positions in a prompt and in a sent phrase do.
 - A label never stops inside a character that a person sees, or at a space that has more after it.
+  If it reaches a number, it takes all of that and the next letter, as in "wait 30 s".
 - A label is never set apart just by case, accents, skin tone, spaces, punctuation, an invisible
   character, a ligature or wide form of the same letters, or a Cyrillic or Greek twin such as "С"
   for "C". If nothing shorter sets it apart, it's the whole phrase.

@@ -154,13 +154,14 @@ fn letters_in_common(a: [Char], b: [Char]) -> Size {
   count
 }
 
-// Returns the bytes in the fewest whole characters that have more than `shared` letters.
+// Returns the bytes in the fewest whole characters that have more than `shared` letters. It goes on
+// past a number, since "slot 1" for "slot 10" would seem to come before "slot 9".
 fn size_past(text: Str, shared: Size) -> Size {
   claim text.is_boundary(result)
   claim result == text.size or spelling(text[..result]).size > shared
 
   var size: Size = 0, letters = List<Char>()
-  while size < text.size and letters.size <= shared {
+  while size < text.size and (letters.size <= shared or ends_in_digit(letters)) {
     invariant text.is_boundary(size) and letters == spelling(text[..size])
     decreases text.size - size
 
@@ -171,6 +172,10 @@ fn size_past(text: Str, shared: Size) -> Size {
   }
 
   size
+}
+
+fn ends_in_digit(letters: [Char]) -> Bool {
+  letters.last() is some(last) and unicode.is_digit(last)
 }
 
 // What `base_letters` returns. A character's letters don't depend on its neighbors.
