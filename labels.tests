@@ -87,6 +87,10 @@ test "a label doesn't cut a number short, or off from its unit" {
   expect last_label(["wait 30 seconds", "wait 2 minutes"]) == "wait 2 m"
 }
 
+test "a Korean vowel is a letter, and not an accent" {
+  expect last_label(["안녕", "오른쪽"]) == "오"
+}
+
 // The proofs take the letters as given, so the tests below check them.
 test "every character has the same letters in each of its cases and forms" {
   set_time_limit(120s)
