@@ -105,14 +105,20 @@ test "every character has the same letters in each of its cases and forms" {
   }
 }
 
-test "no space or punctuation mark in Unicode is enough to set a label apart" {
-  ranges = unicode.category_ranges(each("Z", "P", "Sk")) else panic("those are categories")
+fn chars_in(category: Str) -> List<Char> {
+  ranges = unicode.category_ranges(category) else panic("that isn't a category")
+  var chars = List<Char>()
   for range in ranges.chunks(2) {
-    for code in range[0]..=range[1] {
-      mark = Char(u32(code))
-      expect last_label(["regroup", "re{mark}load"]) == "re{mark}l"
-      expect last_label(["re{mark}lax", "reload"]) == "relo"
-    }
+    for code in range[0]..=range[1] { chars.push(Char(u32(code))) }
+  }
+
+  chars
+}
+
+test "no space or punctuation mark in Unicode is enough to set a label apart" {
+  for mark in chars_in(each("Z", "P", "Sk")) {
+    expect last_label(["regroup", "re{mark}load"]) == "re{mark}l"
+    expect last_label(["re{mark}lax", "reload"]) == "relo"
   }
 }
 
@@ -124,6 +130,16 @@ test "letters of the same shape don't set a label apart" {
       for second in group.chars {
         expect last_label(["{first}rm", "{second}dd"]) == "{second}d"
       }
+    }
+  }
+}
+
+test "every visible letter or digit in Unicode counts" {
+  set_time_limit(120s)
+  for char in chars_in(each("LC", "Lo", "Nd")) {
+    // A character that's a form of others is left to the test of forms.
+    if unicode.nfkd("{char}") == "{char}" and not unicode.is_default_ignorable(char) {
+      expect (char, base_letters("{char}").is_empty()) == (char, false)
     }
   }
 }
