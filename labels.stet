@@ -137,9 +137,7 @@ fn counts_as_letter(char: Char) -> Bool {
     :uppercase_letter | :lowercase_letter | :titlecase_letter | :modifier_letter => true
     :decimal_number | :letter_number | :other_number => true
     :math_symbol | :currency_symbol | :other_symbol | :private_use => true
-    :other_letter | :unassigned => {
-      unicode.char_width(char) > 0 and not unicode.is_default_ignorable(char)
-    }
+    :other_letter | :unassigned => not unicode.is_default_ignorable(char)
     else => false
   }
 }
