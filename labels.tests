@@ -51,7 +51,7 @@ test "what a player can't see doesn't set a label apart" {
 }
 
 test "every kind of space looks the same" {
-  space = each("\u{a0}", "\u{202f}", "\u{3000}", "\t")
+  space = each("\u{a0}", "\u{202f}", "\u{3000}", "\u{2800}", "\t")
   expect last_label(["go left", "go{space}low"]) == "go{space}lo"
   expect last_label(["go{space}left", "go low"]) == "go lo"
 }
