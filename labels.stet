@@ -131,12 +131,15 @@ table look_alike(letter: Char) -> Char {
   else       => letter
 }
 
+const blank_braille_cell: Char = '\u{2800}'
+
 // Digits, emoji and most other symbols count. A skin tone is a modifier symbol, like a backtick.
 fn counts_as_letter(char: Char) -> Bool {
   match unicode.category(char) {
     :uppercase_letter | :lowercase_letter | :titlecase_letter | :modifier_letter => true
     :decimal_number | :letter_number | :other_number => true
-    :math_symbol | :currency_symbol | :other_symbol | :private_use => true
+    :math_symbol | :currency_symbol | :private_use => true
+    :other_symbol => char != blank_braille_cell
     :other_letter | :unassigned => not unicode.is_default_ignorable(char)
     else => false
   }
