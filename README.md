@@ -85,6 +85,7 @@ that we know is a first phrase that's used more than all the rest together. That
 - Every phrase in the tree can be reached from the first prompt, and sent.
 - A choice keeps just the phrases before its split, or just the rest, in the tree's order.
 - Backing up after a choice restores the whole picker, and so exactly the previous prompt.
+- An input that means nothing at its prompt changes nothing, and no other is ignored.
 - A phrase is sent when its prompt is confirmed, and at no other time. It's the one that was shown.
 
 Whatever the bytes are, opening them, prompting and pressing never panic, hang or use the heap.

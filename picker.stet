@@ -71,6 +71,13 @@ pub fn Picker.press(edit self, input: Input) -> Outcome {
   claim (result is :send(_)) == (input == :confirm and shown is :confirm(_))
   claim if result is :send(pick) { shown == :confirm(pick) and @is_at_start() }
 
+  // A stray breath changes nothing, and no other is ignored.
+  claim (result is :ignored) == match input {
+    :earlier | :later => shown is :confirm(_)
+    :back => (old self).is_at_start()
+    :confirm => shown is :choose(_)
+  }
+
   claim if result is :ignored { identical(self, old self) }
   claim identical(@tree, old @tree)
   claim never allocates
