@@ -21,7 +21,10 @@ fn main() {
   var picker = Picker.new(Tree.open(bytes))
   for input in [phrasetree.Input.earlier, :back, :later, :earlier, :confirm] {
     match picker.prompt() {
-      :choose(choice) => Console.print("Before [{choice.label}], or from there on?")
+      :choose(choice) => {
+        ellipsis = if choice.is_shortened { "…" } else { "" }
+        Console.print("Before [{choice.label}{ellipsis}], or from there on?")
+      }
       :confirm(pick) => Console.print("Send [{pick.text}]?")
     }
 
@@ -48,6 +51,9 @@ Your controller decides which breaths mean `:back` and `:confirm`, such as a lon
 phrase on its earlier side starts the same way. In a sorted list it reads like a dictionary's guide
 word. In any other order the player has to know the list, so you may want to show all of
 `picker.tree.phrase(choice.split)`.
+
+Always show whether a label `is_shortened`. In the list "gather", "go left", "go", the phrase
+"go left" is on the later side of "go…", but on the earlier side of "go".
 
 ## Size and speed
 The bytes hold each phrase's text once, and about three bytes more for each phrase, of which the
