@@ -58,7 +58,8 @@ Always show whether a label `is_shortened`. In the list "gather", "go left", "go
 ## Size and speed
 The bytes hold each phrase's text once, and about three bytes more for each phrase, of which the
 shape takes two bits. layout.stet describes the format. These are from bench/main.stet, on one core
-of a server, with a few phrases used far more than the rest.
+of a server, with a few phrases used far more than the rest, and costs of 2 for the earlier switch
+and 5 for the later.
 
 | Phrases | Bytes besides the text | `build` | `open` | A press |
 |-:|-:|-:|-:|-:|
@@ -66,9 +67,17 @@ of a server, with a few phrases used far more than the rest.
 | 5,000 | 15,011 | 0.15 s, in 40 MB | 0.1 ms | 0.9 µs |
 | 65,535 | 229,384 | 33 s, in 3.6 GB | 1 ms | 8 µs |
 
-A build's time and memory grow with the square of the list, so do it on a computer. The worst case
-that we know is a first phrase that's used more than all the rest together. That takes 0.7 s and
-170 MB for 5,000 phrases, 11 s and 2.5 GB for 20,000, and would need about 26 GB for 65,535.
+A build's time and memory grow with the square of the list, so do it on a computer. It takes much
+more if the earlier switch is the harder one, or if the most used phrases come first.
+
+| Costs, earlier and later | The most used phrases | 5,000 phrases | 20,000 phrases | 65,535, estimated |
+|-|-|-:|-:|-:|
+| 5 and 2 | are scattered | 0.3 s, in 140 MB | 5 s, in 1.8 GB | 20 GB |
+| 2 and 5 | come first | 0.6 s, in 210 MB | 9 s, in 3.3 GB | 36 GB |
+| 5 and 2 | come first | 0.8 s, in 330 MB | 11 s, in 5.1 GB | 55 GB |
+
+The time for a press is an average. Backing up takes longer the deeper the prompt is: 2 ms at the
+bottom of a chain of 5,000 choices, which costs of 1 and 65,535 can give.
 
 ## What's proved
 **For any list and any costs** (`build` in phrasetree.stet, and proved.stet):

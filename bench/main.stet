@@ -1,11 +1,12 @@
 // Times a build, and the presses that send each phrase. Its arguments are the number of phrases,
-// and optionally one kind of usage.
+// and optionally one kind of usage and then the two costs.
 
-import phrasetree { Costs, Phrase, Picker, Tree }
+import phrasetree { Costs, Effort, Phrase, Picker, Tree }
 import random
 
-// A list that starts with a huge count is the search's worst case, as no range can be skipped.
-type Usage = zipf | never_used | first_is_huge
+// The search skips fewest ranges where the best tree's first split is early: if the first phrases
+// are used most, or the earlier switch is the harder one.
+type Usage = zipf | never_used | first_is_huge | most_used_first
 
 const verbs = ["attack", "defend", "heal", "move to", "regroup at", "scout", "watch"]
 const places = ["bridge", "east gate", "harbor", "north tower", "ridge"]
@@ -17,6 +18,7 @@ fn make_phrases(size: Size, usage: Usage) -> List<Phrase> {
       :zipf => 100_000 / (1 + rng.below(size))
       :never_used => 0
       :first_is_huge => if at == 0 { 4_000_000_000 } else { rng.below(100) }
+      :most_used_first => 100_000 / (1 + at)
     }
 
     text = "{verbs[at * verbs.size / size]} {places[rng.below(places.size)]} {at}"
@@ -44,9 +46,19 @@ fn send_all(tree: Tree) -> Int {
   presses
 }
 
+fn size_and_costs() -> (Size, Costs)? {
+  args = Env.args()
+  size = try Size.of(try args.first()?.to_int())
+  if args.size <= 2 { return (size, Costs { earlier: 2, later: 5 }) }
+  earlier = try Effort.of(try args[2].to_int())
+  later = try Effort.of(try args.get(3)?.to_int())
+  (size, Costs { earlier, later })
+}
+
 fn main() -> u8 {
-  size = Size.of(Env.args().first()?.to_int() else -1) else {
-    Log.line("usage: bench NUMBER_OF_PHRASES [zipf | never_used | first_is_huge]")
+  some((size, costs)) = size_and_costs() else {
+    Log.line("usage: bench NUMBER_OF_PHRASES [USAGE [EARLIER_COST LATER_COST]]")
+    Log.line("USAGE is zipf, never_used, first_is_huge or most_used_first")
     return 2
   }
 
@@ -54,7 +66,7 @@ fn main() -> u8 {
     if Env.args().get(1) is some(only) and only != usage.name { continue }
     phrases = make_phrases(size, usage)
     started = Clock.monotonic()
-    bytes = phrasetree.build(phrases, Costs { earlier: 2, later: 5 }).bytes
+    bytes = phrasetree.build(phrases, costs).bytes
     built = Clock.monotonic()
     tree = Tree.open(bytes)
     opened = Clock.monotonic()
