@@ -7,6 +7,18 @@
 - **May the package decide which switch means "earlier"?** It doesn't. The caller says, and it's the
   same at every prompt, so that new counts never reverse a player's habits.
 - **Is the list in dictionary order?** It needn't be. Any order is kept, and labels work for both.
+- **Should a label allow for a font or a language?** It doesn't, which limits rule 6. "I" and "l",
+  "O" and "0", and twins outside Latin, Cyrillic and Greek count as different. And a label can seem
+  to sort earlier than it does, as a Cyrillic "А" does after "Heal", or the "c" of the Czech "chata"
+  after "hrad". The alternative is whole phrases, which a controller can already show.
+- **Must tens of thousands of phrases build on an ordinary computer?** The spec says thousands, and
+  5,000 took at most 350 MB. But `build` accepts 65,535, which can need over 50 GB, and running out
+  isn't a `BuildError`. The alternatives are a lower limit, or a leaner search with new proofs.
+- **What language is the controller written in?** This assumes Stet, which only builds for 64-bit
+  processors. Nothing is exported to C, so a microcontroller needs its own reader of layout.stet's
+  format, which the proofs wouldn't cover.
+- **Should blank or repeated phrases be refused?** They aren't, though a player can't tell them apart
+  by their text.
 
 ## Rules that must always hold
 1. My phrases stay in the order that I gave.
@@ -20,7 +32,7 @@
 ## Other rules
 - Of the trees with the least weighted effort, it picks one with the least effort to reach every
   phrase once. So unused phrases are no deeper in all than they have to be. Ties after that go to
-  the earliest split, and the same input always gives the same bytes.
+  the earliest split, and the same input gives the same bytes until Stet's Unicode tables change.
 - After a phrase is sent, the picker is back at the first prompt, and backing up doesn't unsend it.
 - An input that means nothing is ignored: backing up at the first prompt, confirming at a choice, or
   choosing at a confirmation.
@@ -31,4 +43,6 @@
   If it reaches a number, it takes all of that and the next letter, as in "wait 30 s".
 - A label is never set apart just by case, accents, skin tone, spaces, punctuation, an invisible
   character, a ligature or wide form of the same letters, or a Cyrillic or Greek twin such as "С"
-  for "C". If nothing shorter sets it apart, it's the whole phrase.
+  for "C". If nothing shorter sets it apart, it's the whole phrase. The vowel signs of Hindi and
+  Thai count as accents.
+- A label keeps its phrase's direction marks, and may stop before the one that closes them.

@@ -48,9 +48,9 @@ To try it from a keyboard, build the demo with `stet build demo/main.stet -o tmp
 Your controller decides which breaths mean `:back` and `:confirm`, such as a long sip and a long puff.
 
 **Labels.** A choice's label is the start of the first phrase on its later side: just enough that no
-phrase on its earlier side starts the same way. In a sorted list it reads like a dictionary's guide
-word. In any other order the player has to know the list, so you may want to show all of
-`picker.tree.phrase(choice.split)`.
+phrase on its earlier side starts the same way, and never part of a number. In a sorted list it reads
+like a dictionary's guide word. In any other order, or with several alphabets, the player has to know
+the list, so you may want to show all of `picker.tree.phrase(choice.split)`.
 
 Always show whether a label `is_shortened`. In the list "gather", "go left", "go", the phrase
 "go left" is on the later side of "go…", but on the earlier side of "go".
@@ -107,10 +107,12 @@ Whatever the bytes are, opening them, prompting and pressing never panic, hang o
 `Tree.open` doesn't check that a tree from another writer is the best one, or has helpful labels.
 
 ## What's only tested
-- Base letters leave out what a player can't rely on seeing, such as case, accents and invisible
-  characters. NOTES.md has the list. Every Unicode character is tried in its other cases and forms.
+- Base letters leave out what a player can't rely on seeing, such as case, accents, spaces and
+  punctuation. NOTES.md has the list. Every Unicode character is tried in its other cases and forms.
 - A label is no longer than it has to be, and doesn't stop at a space or inside a character that a
   person sees. The proofs would allow every label to be a whole phrase.
+- A label shows the whole of any number that it reaches, so it also guides a player through a list
+  that's in numeric order.
 - Ties that remain go to the earliest split. test/every_split.stet compares whole trees with those
   of a search that skips nothing, for up to 2,000 phrases.
 - The bytes are laid out as layout.stet describes, which matters if you write your own reader. The
