@@ -4,6 +4,7 @@ pub module
 
 import ./pack
 import ./picker
+import ./route
 import ./search
 import ./tree
 
@@ -17,6 +18,7 @@ pub type Prompt = picker.Prompt
 pub type Choice = picker.Choice
 pub type Pick = picker.Pick
 pub type Outcome = picker.Outcome
+pub type Route = route.Route
 
 pub const max_phrases = search.max_phrases
 
