@@ -54,3 +54,25 @@ pub fn best_of_all_splits(counts: [u32], earlier: Int, later: Int) -> Score {
 
   best[0][counts.size]
 }
+
+// Whether a tree that takes depths[i] choices to reach phrase i meets the first `count` limits.
+fn meets(depths: [Int], limits: [Int?], count: Int) -> Bool {
+  for at in 0..count {
+    if limits[at] is some(most) and depths[at] > most { return false }
+  }
+
+  true
+}
+
+// The earliest phrase whose limit no tree meets together with those before it, and the fewest
+// choices that it takes in a tree that meets those.
+pub fn refusal_of_all_trees(limits: [Int?]) -> (Int, Int)? {
+  trees = all_trees(limits.size, 1, 1)
+  for position in 0..limits.size {
+    if trees.any(depths => meets(depths, limits, position + 1)) { continue }
+    fewest = trees.filter(depths => meets(depths, limits, position)).map(depths => depths[position])
+    return (position, fewest.min() else panic("the limits before it can be met"))
+  }
+
+  none
+}
