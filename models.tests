@@ -76,3 +76,23 @@ pub fn refusal_of_all_trees(limits: [Int?]) -> (Int, Int)? {
 
   none
 }
+
+// Of all the trees that meet the limits, the best one's choices to reach each phrase. Trees are
+// listed with their earliest splits first, so that's how the last ties are broken.
+pub fn best_of_all_trees_within(
+  limits: [Int?],
+  counts: [u32],
+  earlier: Int,
+  later: Int,
+) -> List<Int>? {
+  efforts = all_trees(counts.size, earlier, later)
+  var best: List<Int>? = none, best_score: Score? = none
+  for at, depths in all_trees(counts.size, 1, 1) {
+    if not meets(depths, limits, limits.size) { continue }
+    tree_score = score(efforts[at], counts)
+    if best_score is some(least) and least <= tree_score { continue }
+    (best, best_score) = (depths, tree_score)
+  }
+
+  best
+}

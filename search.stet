@@ -12,9 +12,10 @@
 //
 // proofs/knuth.stet proves the first of those, and proofs/table.stet the second.
 
-part proofs/knuth, proofs/table, proofs/least_effort
+part layers, proofs/knuth, proofs/table, proofs/least_effort
 
 import ./outline { Outline }
+import ./room { Limit }
 
 // What one use of a switch costs, in any unit, such as milliseconds. Only the ratio matters.
 pub type Effort = Int where 1 <= it <= 65_535

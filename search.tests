@@ -1,5 +1,6 @@
 import random
 import ./models
+import ./room
 
 fn score_of(counts: [u32], costs: Costs, band_size: BandSize = 3) -> models.Score {
   forks = best_tree(counts, costs, band_size)
@@ -84,4 +85,71 @@ test "skipping loses nothing in a list that spans many bands" {
   costs = Costs { earlier, later }
   expect score_of(counts, costs) == models.best_of_all_splits(counts, earlier, later)
   expect best_tree(counts, costs) == best_tree(counts, costs, band_size: 3)
+}
+
+// An order-keeping tree is fixed by how many choices reach each of its phrases.
+fn depths_of(forks: [Fork]) -> List<Int> {
+  List.filled_by(forks.size + 1, at => forks.count(fork => fork.first <= at < fork.end))
+}
+
+fn expect_best_within(limits: [Limit?], counts: [u32], costs: Costs) {
+  plain_limits = limits.map(limit => limit.map(most => Int(most)))
+  best = models.best_of_all_trees_within(plain_limits, counts, costs.earlier, costs.later)
+  expect (best is none) == (room.first_unmet(limits) is not none)
+  depths = best else return
+  expect depths_of(best_tree_within(limits, counts, costs)) == depths
+  expect depths_of(search_layers(limits, counts, costs)) == depths
+}
+
+type SmallLimit = u8 where 2 <= it <= 5
+
+test "no other tree that meets the limits is better" (
+  first: (u32, Limit?),
+  rest: List<(u32, SmallLimit?)>,
+  costs: Costs,
+) {
+  var counts: List<u32> = [first.0], limits: List<Limit?> = [first.1]
+  for (count, limit) in rest.first_items(6) {
+    counts.push(count)
+    limits.push(limit.map(most => Limit(most)))
+  }
+
+  expect_best_within(limits, counts, costs)
+}
+
+test "no other tree is better or wins a tie, for every five limits from 1 to 3 or none" {
+  counts: List<u32> = each([0, 0, 0, 0, 0], [9, 0, 1, 0, 9], [1, 2, 4, 8, 16])
+  costs = Costs { earlier: 1, later: each(1, 3) }
+  for digits in 0..1024 {
+    limits = List<Limit?>.filled_by(5, at => {
+      digit = digits / 4.pow(at) % 4
+      if digit == 0 { none } else { Limit(digit) }
+    })
+
+    expect_best_within(limits, counts, costs)
+  }
+}
+
+test "the layers give the usual tree if it meets the limits, even with no choice to spare" (
+  first: (u32, Bool),
+  rest: List<(u32, Bool)>,
+  costs: Costs,
+) {
+  phrases = [first] + rest.first_items(40)
+  counts = phrases.map(phrase => phrase.0)
+  forks = best_tree(counts, costs)
+  depths = depths_of(forks)
+  limits = List<Limit?>.filled_by(counts.size, at => {
+    if phrases[at].1 { Limit.of(depths[at]) } else { none }
+  })
+
+  expect meets_limits(forks, limits)
+  expect search_layers(limits, counts, costs) == forks
+}
+
+test "a phrase with no limit may lie deeper than any limit" {
+  var limits = List<Limit?>.filled(60, none)
+  limits[0] = 1
+  forks = best_tree_within(limits, List.filled(60, u32(1)), Costs { earlier: 1, later: 65_535 })
+  expect depths_of(forks)[..3] == [1, 59, 59]
 }
