@@ -1,5 +1,6 @@
 // What the spec means by an order-keeping tree, and by its effort. Only claims use this file.
 
+import ./room { Limit }
 import ./search { Costs, Fork }
 
 // Any tree of earlier-or-later choices. Its phrases are numbered from its earlier side to its later
@@ -26,6 +27,40 @@ pub spec fn Outline.effort_to(self, position: Int, costs: Costs) -> Int {
   }
 }
 
+// The number of those presses.
+pub spec fn Outline.choices_to(self, position: Int) -> Int {
+  claim result >= 0
+
+  match self {
+    :phrase => 0
+    :choice(earlier, _) if position < earlier.size() => 1 + earlier.choices_to(position)
+    :choice(earlier, later) => 1 + later.choices_to(position - earlier.size())
+  }
+}
+
+// It has a phrase for each limit, and none before `end` takes more choices than its limit.
+pub spec fn Outline.meets_before(self, limits: [Limit?], end: Int) -> Bool {
+  @size() == limits.size and every position, limit in limits {
+    if position < end and limit is some(most) { @choices_to(position) <= most }
+  }
+}
+
+pub spec fn Outline.meets(self, limits: [Limit?]) -> Bool { @meets_before(limits, limits.size) }
+
+pub spec fn can_be_met(limits: [Limit?]) -> Bool {
+  any tree: Outline { tree.meets(limits) }
+}
+
+// Of the trees that meet the limits before this phrase, those that reach it soonest take `choices`.
+pub spec fn takes_at_least(limits: [Limit?], position: Int, choices: Int) -> Bool {
+  (any tree: Outline {
+    tree.meets_before(limits, position) and tree.choices_to(position) == choices
+  })
+    and every tree: Outline {
+      if tree.meets_before(limits, position) { tree.choices_to(position) >= choices }
+    }
+}
+
 // The effort of reaching each phrase as many times as its count says.
 pub spec fn Outline.total_effort(self, counts: [u32], costs: Costs) -> Int {
   last = counts.size - 1
@@ -50,6 +85,13 @@ pub spec fn Outline.effort_once_each(self, costs: Costs) -> Int {
 pub spec fn Outline.is_best(self, counts: [u32], costs: Costs) -> Bool {
   @size() == counts.size and every other: Outline {
     if other.size() == counts.size { @is_as_good_as(other, counts, costs) }
+  }
+}
+
+// The same, among just the trees that meet the limits, of which it's one.
+pub spec fn Outline.is_best_within(self, limits: [Limit?], counts: [u32], costs: Costs) -> Bool {
+  @meets(limits) and every other: Outline {
+    if other.meets(limits) { @is_as_good_as(other, counts, costs) }
   }
 }
 

@@ -2,14 +2,18 @@
 
 pub module
 
+import ./outline
 import ./pack
 import ./picker
+import ./room
 import ./route
 import ./search
 import ./tree
 
 pub type Effort = search.Effort
 pub type Costs = search.Costs
+pub type Limit = room.Limit
+pub type UnmetLimit = room.UnmetLimit
 pub type Tree = tree.Tree
 pub type OpenError = tree.OpenError
 pub type Picker = picker.Picker
@@ -22,7 +26,7 @@ pub type Route = route.Route
 
 pub const max_phrases = search.max_phrases
 
-pub data Phrase { text: Text, uses: u32 }
+pub data Phrase { text: Text, uses: u32, limit: Limit? = none }
 
 pub data Packed {
   // All that a controller needs.
@@ -31,31 +35,47 @@ pub data Packed {
   total_effort: i128,
 }
 
-pub type BuildError = no_phrases | too_many_phrases(Size)
+pub type BuildError = no_phrases | too_many_phrases(Size) | unmet_limit(UnmetLimit)
 
 BuildError is Shown {
   fn text(self) -> Text {
     match self {
       :no_phrases => "a tree needs at least one phrase"
       :too_many_phrases(count) => "there are {count} phrases, and a tree holds {max_phrases}"
+      :unmet_limit(unmet) =>
+        "the phrase at position {unmet.position} needs a limit of at least {unmet.needs}"
     }
   }
 }
 
-// Finds and packs the tree of least total effort that keeps the phrases in their order. Its time
-// and memory grow with the square of their number.
-pub fn build(phrases: [Phrase], costs: Costs) -> Packed fails BuildError {
-  claim succeeds == (1 <= phrases.size <= 65_535)
-
-  // The bytes open, and have just the given phrases, in their order. No other tree takes less
-  // effort than theirs, and that's the effort that's reported.
+// Finds and packs the tree of least total effort that keeps the phrases in their order, and meets
+// their limits and the list's. Its time and memory grow with the square of their number.
+pub fn build(phrases: [Phrase], costs: Costs, list_limit: Limit? = none) -> Packed
+    fails BuildError {
   spec uses = phrases.map(phrase => phrase.uses)
+  spec allowed = phrases.map(phrase => smaller(phrase.limit, list_limit))
+  spec has_no_limits = list_limit is none and every phrase in phrases { phrase.limit is none }
+
+  claim succeeds == (1 <= phrases.size <= 65_535 and outline.can_be_met(allowed))
+  claim if has_no_limits { succeeds == (1 <= phrases.size <= 65_535) }
+
+  // The bytes open, and have just the given phrases, in their order. Their tree meets the limits,
+  // no other that does takes less effort, and that's the effort that's reported.
   claim if succeeds {
     Tree.open(result.bytes) returns opened
       and opened.size() == phrases.size
       and (every position, phrase in phrases { opened.phrase(position) == phrase.text })
-      and opened.outline().is_best(uses, costs)
+      and opened.outline().is_best_within(allowed, uses, costs)
+      and (if has_no_limits { opened.outline().is_best(uses, costs) })
       and opened.outline().total_effort(uses, costs) == result.total_effort
+  }
+
+  // The limits before a refused phrase can be met, but then it takes more choices than its own.
+  claim if 1 <= phrases.size <= 65_535 and fails {
+    fails :unmet_limit(unmet)
+      and allowed.get(unmet.position) is some(some(most))
+      and most < unmet.needs
+      and outline.takes_at_least(allowed, unmet.position, unmet.needs)
   }
 
   // No label points to the wrong side. proved.stet says what that means at each prompt.
@@ -69,10 +89,22 @@ pub fn build(phrases: [Phrase], costs: Costs) -> Packed fails BuildError {
   if phrases.is_empty() { fail :no_phrases }
   if phrases.size > max_phrases { fail :too_many_phrases(phrases.size) }
 
+  limits = phrases.map(phrase => smaller(phrase.limit, list_limit))
+  if room.first_unmet(limits) is some(unmet) { fail :unmet_limit(unmet) }
+
   counts = phrases.map(phrase => phrase.uses)
-  forks = search.best_tree(counts, costs)
+  forks = search.best_tree_within(limits, counts, costs)
   Packed {
     bytes: pack.pack(phrases.map(phrase => phrase.text[..]), forks),
     total_effort: search.total_effort(forks, counts, costs),
   }
+}
+
+fn smaller(own: Limit?, list_limit: Limit?) -> Limit? {
+  // It's one of the two, and is within both.
+  claim result == own or result == list_limit
+  claim if own is some(most) { result is some(limit) and limit <= most }
+  claim if list_limit is some(most) { result is some(limit) and limit <= most }
+
+  if own is some(a) and list_limit is some(b) { min(a, b) } else { own else list_limit }
 }

@@ -2,7 +2,7 @@
 
 import ./labels
 import ./pack
-import ./phrasetree { Choice, Costs, Phrase, Tree }
+import ./phrasetree { Choice, Costs, Limit, Phrase, Tree }
 import ./picker { Input, Outcome, Picker, Prompt, choice_is_in_tree }
 
 // The whole picker is restored, and not just its prompt, so this holds for any number of steps
@@ -97,11 +97,13 @@ pub fn effort_to_reach(tree: Tree, position: Size, costs: Costs) -> Int {
 }
 
 // From end to end: any phrase of any list can be sent, as it was given, whatever its count is.
-pub fn build_and_send(phrases: [Phrase], costs: Costs, position: Size) -> Bool {
+// Only limits can keep the list from building.
+pub fn build_and_send(phrases: [Phrase], costs: Costs, list_limit: Limit?, position: Size) -> Bool {
   require position < phrases.size <= 65_535
-  claim succeeds and result
+  claim if list_limit is none and phrases.all(phrase => phrase.limit is none) { succeeds }
+  claim if succeeds { result } else { fails phrasetree.BuildError(:unmet_limit(_)) }
 
-  bytes = phrasetree.build(phrases, costs).bytes
+  bytes = phrasetree.build(phrases, costs, list_limit).bytes
   var picker = Picker.new(Tree.open(bytes))
   send_phrase(edit picker, position) is :send(pick)
     and pick.position == position
