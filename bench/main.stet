@@ -1,7 +1,7 @@
 // Times a build, and the presses that send each phrase. Its arguments are the number of phrases,
-// and optionally one kind of usage and then the two costs.
+// and optionally one kind of usage, then the two costs, and then the limits.
 
-import phrasetree { Costs, Effort, Phrase, Picker, Tree }
+import phrasetree { Costs, Effort, Limit, Phrase, Picker, Tree }
 import random
 
 // The search skips fewest ranges where the best tree's first split is early: if the first phrases
@@ -55,16 +55,29 @@ fn size_and_costs() -> (Size, Costs)? {
   (size, Costs { earlier, later })
 }
 
+// A limit for the middle phrase of each run of `spacing`.
+data Limits { limit: Limit?, spacing: Size }
+
+fn given_limits() -> Limits? {
+  args = Env.args()
+  if args.size <= 4 { return Limits { limit: none, spacing: 1 } }
+  limit = try Limit.of(try args[4].to_int())
+  spacing = try Size.of(try args.get(5)?.to_int())
+  if spacing > 0 { Limits { limit, spacing } } else { none }
+}
+
 fn main() -> u8 {
-  some((size, costs)) = size_and_costs() else {
-    Log.line("usage: bench NUMBER_OF_PHRASES [USAGE [EARLIER_COST LATER_COST]]")
+  (some((size, costs)), some(limits)) = (size_and_costs(), given_limits()) else {
+    Log.line("usage: bench NUMBER_OF_PHRASES [USAGE [EARLIER_COST LATER_COST [LIMIT SPACING]]]")
     Log.line("USAGE is zipf, never_used, first_is_huge or most_used_first")
+    Log.line("One phrase in every SPACING has the LIMIT")
     return 2
   }
 
   for usage in Usage.all {
     if Env.args().get(1) is some(only) and only != usage.name { continue }
-    phrases = make_phrases(size, usage)
+    var phrases = make_phrases(size, usage)
+    for at in limits.spacing / 2..size by limits.spacing { phrases[at].limit = limits.limit }
     started = Clock.monotonic()
     bytes = phrasetree.build(phrases, costs).bytes
     built = Clock.monotonic()
