@@ -1,5 +1,6 @@
 // What the spec means by an order-keeping tree, and by its effort. Only claims use this file.
 
+import ./picker { Input }
 import ./room { Limit }
 import ./search { Costs, Fork }
 
@@ -35,6 +36,17 @@ pub spec fn Outline.choices_to(self, position: Int) -> Int {
     :phrase => 0
     :choice(earlier, _) if position < earlier.size() => 1 + earlier.choices_to(position)
     :choice(earlier, later) => 1 + later.choices_to(position - earlier.size())
+  }
+}
+
+// Those presses, in order.
+pub spec fn Outline.route_to(self, position: Int) -> [Input] {
+  claim result.size == @choices_to(position)
+
+  match self {
+    :phrase => []
+    :choice(earlier, _) if position < earlier.size() => [Input.earlier] + earlier.route_to(position)
+    :choice(earlier, later) => [Input.later] + later.route_to(position - earlier.size())
   }
 }
 

@@ -2,7 +2,7 @@
 
 import ./labels
 import ./pack
-import ./phrasetree { Choice, Costs, Limit, Phrase, Tree }
+import ./phrasetree { Choice, Costs, Limit, Phrase, Route, Tree }
 import ./picker { Input, Outcome, Picker, Prompt, choice_is_in_tree }
 
 // The whole picker is restored, and not just its prompt, so this holds for any number of steps
@@ -94,6 +94,39 @@ pub fn effort_to_reach(tree: Tree, position: Size, costs: Costs) -> Int {
   }
 
   effort
+}
+
+// Pressing a phrase's route from the first prompt leads to its confirmation, with no press ignored.
+// Returns that prompt, and the number of choices that were made.
+pub fn press_route(take tree: Tree, position: Size) -> (Prompt, Int) {
+  require position < tree.size()
+  claim result.0 is :confirm(pick)
+    and pick.position == position
+    and pick.text == tree.phrase(position)
+  claim result.1 == tree.outline().choices_to(position)
+  claim never panics
+  claim never allocates
+  claim terminates
+
+  var picker = Picker.new(tree), route = Route.new(tree, position), choices = 0
+  spec var first = 0
+  spec var end = tree.size()
+  while route.next() is some(input) {
+    invariant identical(picker.tree, tree)
+    invariant offers(picker.prompt(), first, end) and first <= position < end
+    invariant route.remaining() == picker.outline().route_to(position - first)
+    invariant choices + route.remaining().size == tree.outline().choices_to(position)
+    invariant 0 <= choices <= tree.size() - (end - first)
+    decreases end - first
+
+    :choose(choice) = picker.prompt() else never
+    choose_side(edit picker, input)
+    choices += 1
+    spec first = if input is :later { choice.split } else { first }
+    spec end = if input is :earlier { choice.split } else { end }
+  }
+
+  (picker.prompt(), choices)
 }
 
 // From end to end: any phrase of any list can be sent, as it was given, whatever its count is.

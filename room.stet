@@ -5,6 +5,9 @@
 // starts at a multiple of its size. So the limits can be met just when such blocks fit in the row,
 // in order, and it never hurts to give each phrase the first and smallest block that it may have.
 
+part proofs/blocks
+
+import ./outline { Outline, can_be_met, takes_at_least }
 import ./search { max_phrases }
 
 // The most choices from the first prompt to a phrase's confirmation. As a byte, it takes no extra
@@ -25,18 +28,44 @@ type Depth = Int where 0 <= it <= slot_depth
 // Returns none if some tree meets all the limits.
 pub fn first_unmet(limits: [Limit?]) -> UnmetLimit? {
   require 1 <= limits.size <= max_phrases
+  claim (result is none) == can_be_met(limits)
+  claim if result is some(unmet) {
+    limits.get(unmet.position) is some(some(most))
+      and most < unmet.needs <= 34
+      and takes_at_least(limits, unmet.position, unmet.needs)
+  }
+
+  claim never panics
+  claim terminates
 
   var used = 0
   for position, limit in limits {
+    invariant used == used_before(depths_of(limits), position)
+    invariant 0 <= used <= all_slots - (limits.size - position)
+    invariant used % smallest_block <= position
+
     // Each later phrase has to have a slot.
     available = all_slots - (limits.size - position - 1)
     allowed = depth_of(limit)
     var needs = allowed
-    while block_end(used, needs) > available { needs += 1 }
-    if needs > allowed { return UnmetLimit { position, needs } }
+    while block_end(used, needs) > available {
+      invariant allowed <= needs <= max(allowed, 34)
+      invariant needs == allowed or end_of_block(used, needs - 1) > available
+      decreases slot_depth - needs
+
+      needs += 1
+    }
+
+    if needs > allowed {
+      proof needs_is_least(limits, position, needs)
+      return UnmetLimit { position, needs }
+    }
+
+    proof limited_block_is_aligned(used, allowed)
     used = block_end(used, allowed)
   }
 
+  proof tree_is_found(limits)
   none
 }
 
@@ -46,6 +75,9 @@ fn depth_of(limit: Limit?) -> Depth {
 
 // Where the first block for this depth ends, of those that start after the used slots.
 fn block_end(used: Int, depth: Depth) -> Int {
+  proved require 0 <= used <= all_slots
+  claim result == end_of_block(used, depth)
+
   block_size = 1 << (slot_depth - depth)
   used.round_up(block_size) + block_size
 }

@@ -13,6 +13,7 @@ pub type Route { shape: Shape, node: Node, position: Size }
 // Starts at the first prompt, and ends where this phrase is ready to be confirmed.
 pub fn Route.new(take tree: Tree, position: Size) -> Route {
   require position < tree.size()
+  claim result.remaining() == tree.outline().route_to(position)
   claim never allocates
 
   Route { shape: tree.shape, node: tree.shape.root(), position }
@@ -20,7 +21,12 @@ pub fn Route.new(take tree: Tree, position: Size) -> Route {
 
 pub Route is Iterator {
   fn next(edit self) -> Input? {
-    claim result is none | some(:earlier) | some(:later)
+    claim if result is some(input) {
+      (old self).remaining() == [input] + @remaining()
+    } else {
+      (old self).remaining() == []
+    }
+
     claim never allocates
     claim terminates
 
@@ -30,4 +36,9 @@ pub Route is Iterator {
     @node = @node.side(split, if is_earlier { :earlier } else { :later })
     if is_earlier { :earlier } else { :later }
   }
+}
+
+// The presses that are still to come.
+pub spec fn Route.remaining(self) -> [Input] {
+  @shape.outline(@node).route_to(@position - @node.first)
 }
