@@ -46,14 +46,16 @@ pub fn best_tree(counts: [u32], costs: Costs, band_size: BandSize = 64) -> List<
 
   before = running_presses(counts, costs)
   forks = follow_splits(fill_rows(before, band_size), proof_only(before))
-  proof forks_match_outline(before, 0, counts.size)
+  proof forks_match_outline(unlimited(before), 0, counts.size)
   proof outline.forks_are_in_range(Outline.from_forks(forks), forks, 0)
   prove every other: Outline {
     if other.size() == counts.size {
-      best_outline(before, 0, counts.size).is_as_good_as(other, counts, costs)
+      best_outline(unlimited(before), 0, counts.size).is_as_good_as(other, counts, costs)
     }
   } by {
-    best_beats(other, before, counts, costs)
+    pays_no_fines(other, unlimited(before), 0)
+    pays_no_fines(best_outline(unlimited(before), 0, counts.size), unlimited(before), 0)
+    best_beats(other, unlimited(before), counts, costs)
   }
 
   forks
@@ -62,12 +64,13 @@ pub fn best_tree(counts: [u32], costs: Costs, band_size: BandSize = 64) -> List<
 fn follow_splits(rows: [Row], before: ProofOnly<List<Presses>>) -> List<Fork> {
   proved require 1 <= rows.size and rows.size == before.size - 1 and is_rising(before)
   proved require every first, row in rows { has_needed_splits(row.splits, before, first) }
-  claim result == best_forks(before, 0, rows.size)
+  claim result == best_forks(unlimited(before), 0, rows.size)
 
   var forks = List<Fork>(), pending: List<(Size, Size)> = [(0, rows.size)]
   while pending.pop() is some((first, end)) {
     decreases 2 * (rows.size - forks.size) + pending.size
-    invariant forks + pending_forks(before, pending) == best_forks(before, 0, rows.size)
+    invariant forks + pending_forks(unlimited(before), pending)
+      == best_forks(unlimited(before), 0, rows.size)
     invariant every range in pending {
       range.0 < range.1 <= rows.size and is_needed(before, range.0, range.1)
     }
@@ -77,8 +80,8 @@ fn follow_splits(rows: [Row], before: ProofOnly<List<Presses>>) -> List<Fork> {
     prove split == best_split(before, first, end)
 
     // Both sides of a range that's needed are needed too.
-    proof knuths_rule(before, 0, split, 0, end)
-    proof knuths_rule(before, 0, end, first, end)
+    proof knuths_rule(unlimited(before), 0, split, 0, end)
+    proof knuths_rule(unlimited(before), 0, end, first, end)
     forks.push(Fork { first, split, end })
     pending.extend([(split, end), (first, split)])
   }
@@ -186,7 +189,7 @@ fn fill_rows(before: [Presses], band_size: BandSize) -> List<Row> {
 
     edit band = columns[..min(band_size, size - last_end)]
     fill_band(edit rows, finished, last_end + 1, edit band, before)
-    proof knuths_rule(before, 0, last_end, 0, last_end + band.size)
+    proof knuths_rule(unlimited(before), 0, last_end, 0, last_end + band.size)
     last_end += band.size
 
     while finished < band[band.size - 1].split {
@@ -283,15 +286,16 @@ inline fn Row.add_range(
     column.split = first
   } else {
     // The best split is among those that are tried.
-    proof knuths_rule(before, first, end - 1, first, end)
-    proof knuths_rule(before, first, end, below, end)
+    proof knuths_rule(unlimited(before), first, end - 1, first, end)
+    proof knuths_rule(unlimited(before), first, end, below, end)
 
     earlier_sides = @as_earlier.last_items(end - earliest)
     later_sides = column.as_later[earliest..column.split + 1]
     (skipped, effort) = least_sum(earlier_sides, later_sides)
     least = effort
     earliest += skipped
-    proof compare_with_best(before, first, earliest, end)
+    proof compare_without_limits(before, first, earliest, end)
+    proof compare_without_limits(before, first, best_split(before, first, end), end)
     column.split = earliest
     @splits.push(u16(earliest))
   }

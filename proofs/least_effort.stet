@@ -2,44 +2,46 @@
 
 part of search
 
-spec fn best_forks(before: [Presses], first: Size, end: Size) -> [Fork] {
+spec fn best_forks(level: Level, first: Size, end: Size) -> [Fork] {
   claim result.size == max(end - first - 1, 0)
   decreases max(end - first, 0)
 
   if end - first < 2 { return [] }
-  split = Size(best_split(before, first, end))
-  [Fork { first, split, end }] + best_forks(before, first, split) + best_forks(before, split, end)
+  split = Size(level.best_split(first, end))
+  [Fork { first, split, end }]
+    + best_forks(level.below(), first, split)
+    + best_forks(level.below(), split, end)
 }
 
 // The forks of the ranges on a stack, from the top down.
-spec fn pending_forks(before: [Presses], pending: [(Size, Size)]) -> [Fork] {
+spec fn pending_forks(level: Level, pending: [(Size, Size)]) -> [Fork] {
   (first, end) = pending.last() else return []
-  best_forks(before, first, end) + pending_forks(before, pending[..pending.size - 1])
+  best_forks(level, first, end) + pending_forks(level, pending[..pending.size - 1])
 }
 
-spec fn best_outline(before: [Presses], first: Int, end: Int) -> Outline {
+spec fn best_outline(level: Level, first: Int, end: Int) -> Outline {
   claim result.size() == max(end - first, 1)
   decreases max(end - first, 0)
 
   if end - first < 2 { return :phrase }
-  split = best_split(before, first, end)
-  :choice(best_outline(before, first, split), best_outline(before, split, end))
+  split = level.best_split(first, end)
+  :choice(best_outline(level.below(), first, split), best_outline(level.below(), split, end))
 }
 
-proof fn forks_match_outline(before: [Presses], first: Size, end: Size) {
-  spec forks = best_forks(before, first, end)
+proof fn forks_match_outline(level: Level, first: Size, end: Size) {
+  spec forks = best_forks(level, first, end)
 
   require first < end
 
-  claim best_outline(before, first, end).has_forks(forks, first)
-  claim Outline.from_forks(forks) == best_outline(before, first, end)
+  claim best_outline(level, first, end).has_forks(forks, first)
+  claim Outline.from_forks(forks) == best_outline(level, first, end)
 
   decreases end - first
 
   if end - first >= 2 {
-    split = Size(best_split(before, first, end))
-    forks_match_outline(before, first, split)
-    forks_match_outline(before, split, end)
+    split = Size(level.best_split(first, end))
+    forks_match_outline(level.below(), first, split)
+    forks_match_outline(level.below(), split, end)
   }
 }
 
@@ -53,26 +55,52 @@ spec fn weighted_effort(tree: Outline, before: [Presses], first: Int) -> Int {
     + later_presses(before, split, first + tree.size())
 }
 
-proof fn no_tree_is_lighter(tree: Outline, before: [Presses], first: Int) {
-  claim least_effort(before, first, first + tree.size()) <= weighted_effort(tree, before, first)
+// The fines that a tree pays, if its top is at this level.
+spec fn tree_fines(tree: Outline, level: Level, first: Int) -> Int {
+  :choice(earlier, later) = tree else return 0
+  level.fines(first, first + tree.size())
+    + tree_fines(earlier, level.below(), first)
+    + tree_fines(later, level.below(), first + earlier.size())
+}
+
+proof fn pays_no_fines(tree: Outline, level: Level, first: Int) {
+  require level.limits == [], level.depth == 0, level.deepest == 0
+  claim tree_fines(tree, level, first) == 0
 
   if tree is :choice(earlier, later) {
-    no_tree_is_lighter(earlier, before, first)
-    no_tree_is_lighter(later, before, first + earlier.size())
-    compare_with_best(before, first, first + earlier.size(), first + tree.size())
+    no_limits_no_fines(first)
+    no_limits_no_fines(first + tree.size())
+    pays_no_fines(earlier, level, first)
+    pays_no_fines(later, level, first + earlier.size())
   }
 }
 
-proof fn best_is_lightest(before: [Presses], first: Int, end: Int) {
+proof fn no_tree_is_lighter(tree: Outline, level: Level, first: Int) {
+  claim level.least_effort(first, first + tree.size())
+    <= weighted_effort(tree, level.before, first) + tree_fines(tree, level, first)
+
+  if tree is :choice(earlier, later) {
+    no_tree_is_lighter(earlier, level.below(), first)
+    no_tree_is_lighter(later, level.below(), first + earlier.size())
+    compare_with_best(level, first, first + earlier.size(), first + tree.size())
+  }
+}
+
+proof fn best_is_lightest(level: Level, first: Int, end: Int) {
+  spec best = best_outline(level, first, end)
+
   require first < end
-  claim weighted_effort(best_outline(before, first, end), before, first)
-    == least_effort(before, first, end)
+
+  claim weighted_effort(best, level.before, first) + tree_fines(best, level, first)
+    == level.least_effort(first, end)
+
   decreases end - first
 
   if end - first >= 2 {
-    split = best_split(before, first, end)
-    best_is_lightest(before, first, split)
-    best_is_lightest(before, split, end)
+    split = level.best_split(first, end)
+    compare_with_best(level, first, split, end)
+    best_is_lightest(level.below(), first, split)
+    best_is_lightest(level.below(), split, end)
   }
 }
 
@@ -177,19 +205,21 @@ proof fn tie_breaker_is_small(tree: Outline, costs: Costs) {
   }
 }
 
-proof fn best_beats(other: Outline, before: [Presses], counts: [u32], costs: Costs) {
-  spec best = best_outline(before, 0, counts.size)
+proof fn best_beats(other: Outline, level: Level, counts: [u32], costs: Costs) {
+  spec best = best_outline(level, 0, counts.size)
 
   require other.size() == counts.size,
     counts.size <= max_phrases,
-    counts.size < before.size,
-    is_weighed(before, counts, costs)
+    counts.size < level.before.size,
+    is_weighed(level.before, counts, costs),
+    tree_fines(best, level, 0) == 0,
+    tree_fines(other, level, 0) == 0
 
   claim best.is_as_good_as(other, counts, costs)
 
-  best_is_lightest(before, 0, counts.size)
-  no_tree_is_lighter(other, before, 0)
-  weight_has_two_parts(best, before, counts, costs, 0)
-  weight_has_two_parts(other, before, counts, costs, 0)
+  best_is_lightest(level, 0, counts.size)
+  no_tree_is_lighter(other, level, 0)
+  weight_has_two_parts(best, level.before, counts, costs, 0)
+  weight_has_two_parts(other, level.before, counts, costs, 0)
   tie_breaker_is_small(best, costs)
 }

@@ -2,6 +2,47 @@
 
 part of search
 
+// With no limits, every depth is alike.
+spec fn unlimited(before: [Presses]) -> Level { Level { before, limits: [], depth: 0, deepest: 0 } }
+
+spec fn least_effort(before: [Presses], first: Int, end: Int) -> Int {
+  unlimited(before).least_effort(first, end)
+}
+
+spec fn best_split(before: [Presses], first: Int, end: Int) -> Int {
+  unlimited(before).best_split(first, end)
+}
+
+spec fn effort_as_earlier(before: [Presses], first: Int, end: Int) -> Int {
+  least_effort(before, first, end) + earlier_presses(before, first, end)
+}
+
+spec fn effort_as_later(before: [Presses], first: Int, end: Int) -> Int {
+  least_effort(before, first, end) + later_presses(before, first, end)
+}
+
+spec fn both_sides(before: [Presses], first: Int, split: Int, end: Int) -> Int {
+  effort_as_earlier(before, first, split) + effort_as_later(before, split, end)
+}
+
+proof fn compare_without_limits(before: [Presses], first: Int, split: Int, end: Int) {
+  spec least = least_effort(before, first, end)
+
+  require first < split < end
+
+  claim least <= both_sides(before, first, split, end)
+  claim if split < best_split(before, first, end) { least < both_sides(before, first, split, end) }
+  claim if split == best_split(before, first, end) {
+    least == both_sides(before, first, split, end)
+  }
+
+  compare_with_best(unlimited(before), first, split, end)
+  no_limits_no_fines(first)
+  no_limits_no_fines(end)
+}
+
+proof fn no_limits_no_fines(position: Int) { claim spent_before([], 0, position) == 0 }
+
 // The row has the best split of each range from `first` to an end of at most `last_end`.
 spec fn has_splits(splits: [u16], before: [Presses], first: Int, last_end: Int) -> Bool {
   splits.size == max(last_end - first - 1, 0)
@@ -80,7 +121,7 @@ proof fn row_is_finished(splits: [u16], before: [Presses], first: Int, last_end:
   claim has_needed_splits(splits, before, first)
 
   prove every end in last_end..before.size { first < best_split(before, 0, end) } by {
-    knuths_rule(before, 0, last_end, 0, end)
+    knuths_rule(unlimited(before), 0, last_end, 0, end)
   }
 }
 
@@ -105,19 +146,7 @@ proof fn halving_limits_effort(before: [Presses], first: Int, end: Int, depth: I
     middle = (first + end) / 2
     halving_limits_effort(before, first, middle, depth - 1)
     halving_limits_effort(before, middle, end, depth - 1)
-    compare_with_best(before, first, middle, end)
-    effort_is_not_negative(before, first, end)
-  }
-}
-
-proof fn effort_is_not_negative(before: [Presses], first: Int, end: Int) {
-  require is_rising(before)
-  claim least_effort(before, first, end) >= 0
-  decreases max(end - first, 0)
-
-  if end - first >= 2 {
-    split = best_split(before, first, end)
-    effort_is_not_negative(before, first, split)
-    effort_is_not_negative(before, split, end)
+    compare_without_limits(before, first, middle, end)
+    effort_is_not_negative(unlimited(before), first, end)
   }
 }
