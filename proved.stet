@@ -143,6 +143,16 @@ pub fn build_and_send(phrases: [Phrase], costs: Costs, list_limit: Limit?, posit
     and pick.text == phrases[position].text
 }
 
+// From end to end: a player never makes more choices than a phrase's limit, or than the list's.
+pub fn build_and_count(phrases: [Phrase], costs: Costs, list_limit: Limit?, position: Size) -> Int {
+  require position < phrases.size
+  claim if succeeds and phrases[position].limit is some(most) { result <= most }
+  claim if succeeds and list_limit is some(most) { result <= most }
+
+  bytes = phrasetree.build(phrases, costs, list_limit).bytes
+  press_route(Tree.open(bytes), position).1
+}
+
 // At any prompt of a tree that `build` made, the label is the first phrase on the later side, or a
 // start of it that no phrase on the earlier side has, or seems to have.
 pub proof fn label_points_to_its_side(picker: Picker, choice: Choice) {

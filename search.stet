@@ -12,7 +12,7 @@
 //
 // proofs/knuth.stet proves the first of those, and proofs/table.stet the second.
 
-part layers, proofs/knuth, proofs/table, proofs/least_effort
+part layers, proofs/knuth, proofs/table, proofs/least_effort, proofs/layers
 
 import ./outline { Outline }
 import ./room { Limit }
