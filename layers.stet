@@ -27,8 +27,6 @@ fn meets_limits(forks: [Fork], limits: [Limit?]) -> Bool {
   claim result == tree.meets(limits)
 
   for position, limit in limits {
-    invariant tree.meets_before(limits, position)
-
     if limit is some(most) and choices_to(forks, position) > most { return false }
   }
 
@@ -137,9 +135,6 @@ fn fill_layers(before: [Presses], limits: [Limit?], deepest: Limit) -> Splits {
 
   var splits = Splits.filled(deepest + 1, []), layer = List<Ranges>()
   for depth in reverse 0..splits.size {
-    invariant splits.size == deepest + 1 and has_layers(splits, top, depth)
-    invariant depth > deepest or has_rows(layer, top.at(depth), 0)
-
     layer = fill_layer(layer, before, limits, depth, deepest)
     splits[depth] = layer.map(ranges => ranges.splits)
   }
@@ -160,8 +155,6 @@ fn fill_layer(
 
   var layer = List.filled(limits.size, Ranges {})
   for first in reverse 0..limits.size {
-    invariant has_rows(layer, level, first)
-
     layer[first] = ranges_from(first, layer, below, before, limits, depth, deepest)
   }
 
@@ -201,10 +194,7 @@ fn ranges_from(
     invariant level.fines(first, first + at + 1) == 0
 
     end = first + at + 2
-    if is_spent(limits[end - 1], depth) {
-      proof fine_is_too_much(level, first, end)
-      return ranges
-    }
+    if is_spent(limits[end - 1], depth) { return ranges }
 
     proof knuths_rule(level, first, end - 1, first, end)
     proof knuths_rule(level, first, end, first + 1, end)

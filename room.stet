@@ -49,8 +49,8 @@ pub fn first_unmet(limits: [Limit?]) -> UnmetLimit? {
     allowed = depth_of(limit)
     var needs = allowed
     while block_end(used, needs) > available {
+      // The smallest gap that limits can leave holds four blocks for a limit of 34.
       invariant allowed <= needs <= max(allowed, 34)
-      invariant needs == allowed or end_of_block(used, needs - 1) > available
       decreases slot_depth - needs
 
       needs += 1

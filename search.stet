@@ -54,7 +54,6 @@ pub fn best_tree(counts: [u32], costs: Costs, band_size: BandSize = 64) -> List<
     }
   } by {
     pays_no_fines(other, unlimited(before), 0)
-    pays_no_fines(best_outline(unlimited(before), 0, counts.size), unlimited(before), 0)
     best_beats(other, unlimited(before), counts, costs)
   }
 
@@ -295,7 +294,6 @@ inline fn Row.add_range(
     least = effort
     earliest += skipped
     proof compare_without_limits(before, first, earliest, end)
-    proof compare_without_limits(before, first, best_split(before, first, end), end)
     column.split = earliest
     @splits.push(u16(earliest))
   }

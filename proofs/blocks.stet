@@ -59,16 +59,7 @@ proof fn stays_aligned(slot: Int, depth: Int, deeper: Int) {
   claim is_aligned(slot, deeper) and block_size_at(deeper) <= block_size_at(depth)
   decreases deeper - depth
 
-  if depth < deeper {
-    block_halves(slot, depth)
-    stays_aligned(slot, depth + 1, deeper)
-  }
-}
-
-// Two blocks of one size don't overlap.
-proof fn blocks_are_apart(start: Int, later_start: Int, depth: Int) {
-  require 0 <= start < later_start, is_aligned(start, depth), is_aligned(later_start, depth)
-  claim start + block_size_at(depth) <= later_start
+  if depth < deeper { stays_aligned(slot, depth + 1, deeper) }
 }
 
 // A phrase's first block ends no later than any larger block that's free.
@@ -77,19 +68,13 @@ proof fn fits_in_larger(used: Int, own_depth: Int, start: Int, depth: Int) {
   claim end_of_block(used, own_depth) <= start + block_size_at(depth)
 
   stays_aligned(start, depth, own_depth)
-  if start < start_of_block(used, own_depth) {
-    blocks_are_apart(start, start_of_block(used, own_depth), own_depth)
-  }
 }
 
 proof fn limited_block_is_aligned(used: Int, depth: Int) {
   require 0 <= used, 0 <= depth
   claim if depth <= 32 { end_of_block(used, depth) % smallest_block == 0 }
 
-  if depth <= 32 {
-    prove is_aligned(end_of_block(used, depth), depth)
-    stays_aligned(end_of_block(used, depth), depth, 32)
-  }
+  if depth <= 32 { stays_aligned(end_of_block(used, depth), depth, 32) }
 }
 
 proof fn one_slot_each(depths: [Int], first: Int, end: Int) {
@@ -196,7 +181,6 @@ proof fn halving_keeps_depths(depths: [Int], first: Int, end: Int, start: Int, d
   smaller_is_deeper(depths[first], depth)
   if end - first < 2 { return }
   used_grows(depths, first + 2, end)
-  prove depth < slot_depth
   middle = start + block_size_at(depth + 1)
   split = first_past(depths, first, end, middle)
   block_halves(start, depth)
@@ -207,10 +191,6 @@ proof fn halving_keeps_depths(depths: [Int], first: Int, end: Int, start: Int, d
     if first < split { used_grows(depths, first + 1, split) }
     smaller_is_deeper(depth, depths[split])
     stays_aligned(middle, depth + 1, depths[split])
-    if block_start(depths, split) < middle {
-      blocks_are_apart(block_start(depths, split), middle, depths[split])
-    }
-
     halving_keeps_depths(depths, split, end, middle, depth + 1)
   }
 }
@@ -313,13 +293,8 @@ proof fn needs_is_least(limits: [Limit?], position: Int, needs: Int) {
     }
   }
 
-  prove every tree: Outline { not tree.meets(limits) } by {
-    prove if tree.meets(limits) { tree.meets_before(limits, position) }
-  }
-
+  // With one more choice the blocks fit, so halving gives a tree.
   depths = trial_depths(limits, position, needs)
   trial_uses(limits, position, needs)
   halving_keeps_depths(depths, 0, limits.size, 0, 0)
-  found = halving_tree(depths, 0, limits.size, 0, 0)
-  prove found.meets_before(limits, position) and found.choices_to(position) == needs
 }

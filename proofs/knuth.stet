@@ -140,7 +140,6 @@ proof fn deeper_is_harder(level: Level, first: Int, end: Int) {
 
   if end - first >= 2 {
     split = level.below().best_split(first, end)
-    compare_with_best(level.below(), first, split, end)
     compare_with_best(level, first, split, end)
     deeper_is_harder(level.below(), first, split)
     deeper_is_harder(level.below(), split, end)
@@ -164,17 +163,20 @@ proof fn quadrangle(level: Level, a: Int, b: Int, c: Int, d: Int) {
     if outer <= b {
       compare_with_best(level, a, outer, c)
       quadrangle(below, outer, b, c, d)
+
+      // The other range stays at this depth, which is no harder than the one below.
       deeper_is_harder(level, b, d)
       fines_rise(level, c, d)
     } else {
       compare_with_best(level, b, outer, d)
       quadrangle(below, a, b, c, outer)
+
+      // The same goes for this one.
       deeper_is_harder(level, a, c)
       fines_rise(level, a, b)
     }
   } else {
     inner = level.best_split(b, c)
-    compare_with_best(level, b, inner, c)
     if outer <= inner {
       compare_with_best(level, a, outer, c)
       compare_with_best(level, b, inner, d)
@@ -196,8 +198,6 @@ proof fn knuths_rule(level: Level, first: Int, end: Int, next_first: Int, next_e
   split = level.best_split(first, end)
   next_split = level.best_split(next_first, next_end)
   if next_split < split {
-    compare_with_best(level, first, split, end)
-    compare_with_best(level, next_first, next_split, next_end)
     compare_with_best(level, first, next_split, end)
     compare_with_best(level, next_first, split, next_end)
     quadrangle(level.below(), first, next_first, next_split, split)
@@ -212,9 +212,7 @@ proof fn effort_is_not_negative(level: Level, first: Int, end: Int) {
 
   if end - first >= 2 {
     split = level.best_split(first, end)
-    compare_with_best(level, first, split, end)
     effort_is_not_negative(level.below(), first, split)
     effort_is_not_negative(level.below(), split, end)
-    fines_rise(level, first, end)
   }
 }

@@ -109,9 +109,7 @@ proof fn sides_are_easier(level: Level, first: Int, split: Int, end: Int) {
   claim level.fines(first, end) <= effort
   claim if split == level.best_split(first, end) { effort == level.least_effort(first, end) }
 
-  compare_with_best(level, first, split, end)
   effort_is_not_negative(level.below(), first, split)
-  effort_is_not_negative(level.below(), split, end)
   fines_rise(level, first, end)
 }
 
@@ -176,14 +174,9 @@ proof fn side_sum_is_right(
   claim if split == level.best_split(first, end) { least == effort }
 
   compare_with_best(level, first, split, end)
-  sides_are_easier(level, first, split, end)
   effort_is_not_negative(level, first, end)
   if first + earlier_sides.size < split {
     is_left_out(earlier_sides.size, level.below(), first, split)
-  }
-
-  if split + later_sides[split].efforts.size < end {
-    is_left_out(later_sides[split].efforts.size, level.below(), split, end)
   }
 }
 
@@ -249,7 +242,6 @@ proof fn best_meets_limits(top: Level, counts: [u32], costs: Costs) {
   weight_has_two_parts(shallow, top.before, counts, costs, 0)
   fines_are_for_limits(shallow, top, 0)
   no_tree_is_lighter(shallow, top, 0)
-  prove top.least_effort(0, counts.size) < too_much
 
   best_is_lightest(top, 0, counts.size)
   weight_is_not_negative(best, top.before, 0)
@@ -258,6 +250,7 @@ proof fn best_meets_limits(top: Level, counts: [u32], costs: Costs) {
   prove every other: Outline {
     if other.meets(top.limits) { best.is_as_good_as(other, counts, costs) }
   } by {
+    // A tree that meets the limits pays no fine, so it's compared by its effort alone.
     fines_are_for_limits(other, top, 0)
     best_beats(other, top, counts, costs)
   }

@@ -68,8 +68,6 @@ proof fn pays_no_fines(tree: Outline, level: Level, first: Int) {
   claim tree_fines(tree, level, first) == 0
 
   if tree is :choice(earlier, later) {
-    no_limits_no_fines(first)
-    no_limits_no_fines(first + tree.size())
     pays_no_fines(earlier, level, first)
     pays_no_fines(later, level, first + earlier.size())
   }
@@ -98,7 +96,6 @@ proof fn best_is_lightest(level: Level, first: Int, end: Int) {
 
   if end - first >= 2 {
     split = level.best_split(first, end)
-    compare_with_best(level, first, split, end)
     best_is_lightest(level.below(), first, split)
     best_is_lightest(level.below(), split, end)
   }

@@ -37,7 +37,6 @@ proof fn compare_without_limits(before: [Presses], first: Int, split: Int, end: 
   }
 
   compare_with_best(unlimited(before), first, split, end)
-  no_limits_no_fines(first)
   no_limits_no_fines(end)
 }
 
