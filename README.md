@@ -38,12 +38,13 @@ To try it from a keyboard, build the demo with `stet build demo/main.stet -o tmp
 
 | Call | What it does |
 |-|-|
-| `build(phrases, costs)` | Returns the `bytes` and their `total_effort`. It takes 1 to 65,535 phrases, and costs from 1 to 65,535 in any unit. |
+| `build(phrases, costs, list_limit)` | Returns the `bytes` and their `total_effort`. It takes 1 to 65,535 phrases, and costs from 1 to 65,535 in any unit. Limits are optional. |
 | `Tree.open(bytes)` | Checks the bytes, and borrows them. It fails if they're damaged. |
 | `tree.size()`, `tree.phrase(position)` | Read the list back. |
 | `Picker.new(tree)` | Starts at the first prompt. A picker has a fixed size, however deep the tree is. |
 | `picker.prompt()` | Says what to show: a choice, or a phrase to confirm. |
 | `picker.press(input)` | Takes `:earlier`, `:later`, `:back` or `:confirm`, and returns `:moved`, `:ignored` or `:send(pick)`. |
+| `Route.new(tree, position)` | Yields the `:earlier` and `:later` presses from the first prompt to that phrase's confirmation. It has a fixed size too. |
 
 Your controller decides which breaths mean `:back` and `:confirm`, such as a long sip and a long puff.
 
@@ -54,6 +55,41 @@ the list, so you may want to show all of `picker.tree.phrase(choice.split)`.
 
 Always show whether a label `is_shortened`. In the list "gather", "go left", "go", the phrase
 "go left" is on the later side of "go…", but on the earlier side of "go".
+
+## Limits and routes
+The phrase that matters most may never have been used, so the best tree may bury it. A limit, from 0
+to 32, is the most choices that may come before a phrase's confirmation. Give one to any phrase, or
+to the whole list. If a phrase has both, the smaller holds.
+
+```stet
+import local/phrasetree { Costs, Phrase, Route, Tree }
+
+fn main() {
+  phrases = [
+    Phrase { text: "attack", uses: 40 },
+    Phrase { text: "defend", uses: 20 },
+    Phrase { text: "go", uses: 10 },
+    Phrase { text: "help me", uses: 0, limit: 2 },
+    Phrase { text: "reload", uses: 5 },
+    Phrase { text: "yes", uses: 30 },
+  ]
+  costs = Costs { earlier: 1, later: 3 }
+  packed = phrasetree.build(phrases, costs, list_limit: 3) catch :unmet_limit(unmet) {
+    Console.print("[{phrases[unmet.position].text}] needs a limit of {unmet.needs}")
+    return
+  }
+
+  // The presses to learn for "help me": later, and then earlier.
+  for input in Route.new(Tree.open(packed.bytes), 3) { Console.print(input.name) }
+}
+```
+
+`build` finds the best of the trees that meet every limit. If there's none, it fails with
+`:unmet_limit`. Its `position` is the earliest phrase whose limit can't be met together with those
+before it, even if the later phrases had none. Its `needs` is the least limit that could be. That may
+be 33 or 34, and then an earlier limit has to give way. Once it's mended, a later limit may be refused.
+
+New counts or limits can change any route, so show the player the urgent ones after each build.
 
 ## Size and speed
 The bytes hold each phrase's text once, and about three bytes more for each phrase, of which the
@@ -76,18 +112,34 @@ more if the earlier switch is the harder one, or if the most used phrases come f
 | 2 and 5 | come first | 0.6 s, in 210 MB | 9 s, in 3.3 GB | 36 GB |
 | 5 and 2 | come first | 0.8 s, in 330 MB | 11 s, in 5.1 GB | 55 GB |
 
+Limits add next to nothing if the tree that you'd get without them meets them. A refusal takes
+milliseconds, however long the list is. Otherwise there's another search for each depth up to the
+largest limit. The last row is close to the worst case, for which 3,000 phrases took from 3 to 7.5
+seconds on a busy machine, and under 0.5 GB.
+
+| Limits | Costs | 3,000 phrases | 5,000 | 10,000 | 20,000 | 65,535, estimated |
+|-|-|-:|-:|-:|-:|-:|
+| 4 on one phrase | 2 and 5 | 0.8 s, in 200 MB | 3 s, in 530 MB | 14 s, in 2.1 GB | 39 s, in 8.4 GB | 90 GB |
+| 16 on the list | 2 and 5 | 1.3 s, in 230 MB | 4 s, in 600 MB | 16 s, in 2.3 GB | 51 s, in 8.6 GB | 90 GB |
+| 32 on every 100th | 300 and 1 | 6 s, in 430 MB | 17 s, in 1.1 GB | 45 s, in 4.4 GB | not measured | 190 GB |
+
+Running out of memory stops the program, and isn't a `BuildError`.
+
 The time for a press is an average. Backing up takes longer the deeper the prompt is: 2 ms at the
 bottom of a chain of 5,000 choices, which costs of 1 and 65,535 can give.
 
 ## What's proved
-**For any list and any costs** (`build` in phrasetree.stet, and proved.stet):
+**For any list, any costs and any limits** (`build` in phrasetree.stet, and proved.stet):
 - `build` finishes without a panic, if it has the memory, and refuses only a list that's empty or
-  too long.
+  too long, or whose limits no order-keeping tree meets.
+- A refusal of limits names the earliest phrase whose limit can't be met with those before it, and
+  the least limit that could be.
 - Its bytes open, and hold just the given phrases, in their order. Each one can be sent, whatever
   its count is.
-- No other order-keeping tree takes less total effort than the one in those bytes. If another takes
-  the same, it takes no less to reach every phrase once. outline.stet defines a tree and its effort,
-  and shares no code with the search.
+- A player who presses a phrase's route makes no more choices than its limit, or than the list's.
+- No other order-keeping tree that meets the limits takes less total effort than the one in those
+  bytes. If another takes the same, it takes no less to reach every phrase once. outline.stet defines
+  a tree, its effort and what meets a limit, and shares no code with the search.
 - `total_effort` is that tree's, and the presses that a player makes to reach each phrase cost what
   it counts for them.
 - At every choice, the label is the first phrase on the later side, or a start of it. If it's
@@ -98,13 +150,15 @@ bottom of a chain of 5,000 choices, which costs of 1 and 65,535 can give.
 
 **For any bytes that `Tree.open` accepts** (picker.stet and proved.stet):
 - Every phrase in the tree can be reached from the first prompt, and sent.
+- Pressing a phrase's route from the first prompt leads to its confirmation, with no press ignored.
 - A choice keeps just the phrases before its split, or just the rest, in the tree's order.
 - Backing up after a choice restores the whole picker, and so exactly the previous prompt.
 - An input that means nothing at its prompt changes nothing, and no other is ignored.
 - A phrase is sent when its prompt is confirmed, and at no other time. It's the one that was shown.
 
-Whatever the bytes are, opening them, prompting and pressing never panic, hang or use the heap.
-`Tree.open` doesn't check that a tree from another writer is the best one, or has helpful labels.
+Whatever the bytes are, opening them, prompting and pressing never panic, hang or use the heap. Nor
+does a route to one of their phrases. `Tree.open` doesn't check that a tree from another writer is
+the best one, or has helpful labels. The bytes don't record the limits.
 
 ## What's only tested
 - Base letters leave out what a player can't rely on seeing, such as case, accents, spaces and
@@ -114,14 +168,20 @@ Whatever the bytes are, opening them, prompting and pressing never panic, hang o
 - A label shows the whole of any number that it reaches, so it also guides a player through a list
   that's in numeric order.
 - Ties that remain go to the earliest split. test/every_split.stet compares whole trees with those
-  of a search that skips nothing, for up to 2,000 phrases.
+  of a search that skips nothing, for up to 2,000 phrases. test/every_split_within.stet does the same
+  with limits, for up to 100.
+- Limits that the tree would meet anyway change no byte.
+- A refusal's message gives its two numbers.
 - The bytes are laid out as layout.stet describes, which matters if you write your own reader. The
   proofs only show that this package's reader and writer agree.
 - Bytes with a flipped bit, or that are cut short, are refused.
 
 Beside the proofs, test/real_lists.stet builds lists of up to 65,535 phrases or 17 MB of text, visits
-every prompt by its label, backs up to it, and sends every phrase. Time and memory are only measured.
+every prompt by its label, backs up to it, and sends every phrase. test/full_size_within.stet presses
+every route of 3,000 phrases with limits, and times a refusal of 65,535. Otherwise time and memory
+are only measured.
 
 ## What's checked at run time
-A cost that's out of range, or a position past the end in `tree.phrase`, is the caller's mistake, and
-panics. Test a cost from outside with `phrasetree.Effort.of(n)`.
+A cost or a limit that's out of range, or a position past the end in `tree.phrase` or `Route.new`, is
+the caller's mistake, and panics. Test a cost from outside with `phrasetree.Effort.of(n)`, and a limit
+with `phrasetree.Limit.of(n) else …`. Don't leave out the `else`, since `none` means no limit.
