@@ -1,7 +1,16 @@
 # Notes
 
 ## Open questions about the spec
-None.
+- **May a fitted label read like a phrase on the earlier side?** The ticket would fit "enemy at the
+  north g" to "…the north g…" even with "ally at the north gate" on the earlier side, and a player
+  who wants that would go later. Rule 6 outranks the ticket, so such a label is given whole and too
+  wide, and still scrolls.
+- **May words be left out that not every phrase in play starts with?** They are, as the ticket says.
+  What's left still picks out the phrase that divides the list, but it's no guide word: "ally at the
+  west gate" comes before "enemy at the north g", though "…the north g…" doesn't show that.
+  Leaving out only the words that they all share would make more labels scroll.
+- **May the spaces before a label's first word be left out by themselves?** They aren't, since the
+  ticket has spaces go only with words. At a width of 4, " go l" gives "l", and " left" is too wide.
 
 ## Rules that must always hold
 1. My phrases stay in the order that I gave.
@@ -14,6 +23,8 @@ None.
 8. No phrase ever takes me more choices than its limit, and I'm refused only if no order-keeping
    tree meets my limits.
 9. Pressing a phrase's route from the first prompt brings me to that phrase's confirmation.
+10. A label that already fits is shown just as it is.
+11. A fitted label is always the prompt's label, or the end of it from the start of a word.
 
 ## Other rules
 - Of the trees that meet the limits with the least weighted effort, it picks one with the least
@@ -49,3 +60,12 @@ None.
 - A label allows for no font or language, which limits rule 6. "I" and "l", "O" and "0", and twins
   outside Latin, Cyrillic and Greek count as different. And a label can seem to sort earlier than it
   does, as a Cyrillic "А" does after "Heal", or the "c" of the Czech "chata" after "hrad".
+- A label can be fitted to a width of 1 to 255 code points, not counting any "…". It loses as few
+  whole words from its front as will make it fit, and always keeps the last. Only ordinary spaces
+  divide words. Fitting needs no heap, doesn't move the picker, and gives nothing at a confirmation.
+- Spaces at the end of a label stay with its last word, and count toward its width.
+- No words are left out if a phrase on the earlier side seems to have what would be left, from the
+  start of any of its words. They're compared as labels are, and there a word starts after anything
+  that isn't a letter. If the label is a whole phrase, only a phrase that ends that way counts.
+  Nor are any left out if what's left would have no letters.
+- A direction mark is left out with its word, so a fitted label may have only the one that closes it.
