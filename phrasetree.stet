@@ -2,6 +2,7 @@
 
 pub module
 
+import ./fit
 import ./outline
 import ./pack
 import ./picker
@@ -20,6 +21,8 @@ pub type Picker = picker.Picker
 pub type Input = picker.Input
 pub type Prompt = picker.Prompt
 pub type Choice = picker.Choice
+pub type Width = fit.Width
+pub type FittedLabel = fit.FittedLabel
 pub type Pick = picker.Pick
 pub type Outcome = picker.Outcome
 pub type Route = route.Route

@@ -3,6 +3,7 @@
 must not panic
 
 import ./cursor { Cursor }
+import ./fit { FittedLabel, Width }
 import ./outline { Outline }
 import ./search { Fork }
 import ./tree { Tree }
@@ -60,6 +61,14 @@ pub fn Picker.prompt(self) -> Prompt {
   label = @tree.label(split)
   is_shortened = label.size < @tree.phrase(split).size
   :choose(Choice { label, is_shortened, first: node.first, split, end: node.end })
+}
+
+// Returns this choice's label for a display of that width, or none at a confirmation.
+pub fn Picker.fitted_label(self, width: Width) -> FittedLabel? {
+  claim never allocates
+
+  :choose(choice) = @prompt() else return none
+  fit.to_width(choice.label, width)
 }
 
 // An input that means nothing at this prompt is ignored, so one breath too many does no harm. After
