@@ -91,7 +91,7 @@ fn add_letters(edit letters: List<Char>, text: Str) {
 }
 
 // There may be several, as in "ß". Going through upper case makes the Turkish "ı" match its "I".
-fn letters_of(char: Char) -> List<Char> {
+pub fn letters_of(char: Char) -> List<Char> {
   claim never panics
   claim terminates
 
@@ -107,7 +107,7 @@ fn letters_of(char: Char) -> List<Char> {
 }
 
 // Cyrillic and Greek letters whose capitals have the same shape as those of another alphabet.
-table look_alike(letter: Char) -> Char {
+pub table look_alike(letter: Char) -> Char {
   'а' or 'α' => 'a'
   'в' or 'β' => 'b'
   'с'        => 'c'
@@ -134,7 +134,7 @@ table look_alike(letter: Char) -> Char {
 const blank_braille_cell: Char = '\u{2800}'
 
 // Digits, emoji and most other symbols count. A skin tone is a modifier symbol, like a backtick.
-fn counts_as_letter(char: Char) -> Bool {
+pub fn counts_as_letter(char: Char) -> Bool {
   match unicode.category(char) {
     :uppercase_letter | :lowercase_letter | :titlecase_letter | :modifier_letter => true
     :decimal_number | :letter_number | :other_number => true
