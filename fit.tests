@@ -1,3 +1,4 @@
+import random
 import ./phrasetree { Costs, Phrase }
 import ./picker { Choice, Pick, Picker }
 import ./tree { Tree }
@@ -105,5 +106,128 @@ test "only an ordinary space divides words" {
 test "a width from outside can be tested" {
   for number in -300..300 {
     expect (phrasetree.Width.of(number) is not none) == (1 <= number <= 255)
+  }
+}
+
+// Fits the label that divides the last phrase from all the others.
+fn before_last(texts: [Text], width: Width) -> Text {
+  var phrases = texts.map(text => Phrase { text, uses: 0 })
+  phrases[texts.size - 1].uses = 1
+  bytes = phrasetree.build(phrases, Costs { earlier: 1, later: 1 }).bytes
+  shown(Picker.new(Tree.open(bytes)).fitted_label(width))
+}
+
+test "a label stays whole if what's left would point to the earlier side" {
+  texts: List<Text> = [
+    "ally at the north gate",
+    "enemy at the north bridge",
+    "enemy at the north gate",
+  ]
+  expect before_last(texts, 16) == "enemy at the north g (too wide)"
+  expect before_last(texts, 20) == "enemy at the north g"
+  expect before_last(texts[1..], 16) == "…at the north g"
+  expect before_last(["gate open", "north bridge", "north gate"], 1) == "north g (too wide)"
+}
+
+test "it stays whole for any phrase that looks as if it has what's left" {
+  other = each(
+    "ally: North Gate",
+    "ally n\u{f3}rth  gate",
+    "ally\u{a0}north-gate",
+    "ally \"north gate\"",
+    "ally n\u{43e}rth \u{ff47}ate",
+  )
+  expect before_last([other, "enemy north bridge", "enemy north gate"], 7)
+    == "enemy north g (too wide)"
+}
+
+test "other phrases that only have a part of what's left don't keep it whole" {
+  other = each("attack", "ally north bridge", "ally north", "ally truenorth gate", "gate")
+  expect before_last([other, "enemy north bridge", "enemy north gate"], 7) == "…north g"
+}
+
+test "a phrase on the later side, or out of play, doesn't keep it whole" {
+  expect at_first_prompt(["a north bridge", "a north gate", "b north gate"], 7) == "…north g"
+
+  bytes = packed(["a north bridge", "a north gate", "b north bridge", "b north gate"])
+  var player = Picker.new(Tree.open(bytes))
+  expect player.press(each(:earlier, :later)) == :moved
+  expect shown(player.fitted_label(7)) == "…north g"
+}
+
+test "the end of a whole phrase is only mistaken for the end of another" {
+  expect before_last(["go left now", "go left"], 4) == "…left"
+  expect before_last(["turn Left!", "go left now", "go left"], 4) == "go left (too wide)"
+  expect before_last(["go left", "go left"], 4) == "go left (too wide)"
+}
+
+test "punctuation isn't enough to leave" {
+  expect before_last(["ready now", "ready ?"], 1) == "ready ? (too wide)"
+}
+
+// The ends of a label that may be shown, from the longest to the shortest.
+fn ends_of(label: Str) -> List<Text> {
+  parts = label.split(' ').list()
+  var ends: List<Text> = [label]
+  for at, part in parts {
+    if part != "" and parts[..at].any(before => before != "") { ends.push(parts[at..].join(" ")) }
+  }
+
+  ends
+}
+
+// The base letters of the words of `random_texts`.
+fn as_spelled(text: Str) -> Text {
+  text.replace(" ", "").replace("?", "").replace("É", "e").replace("👍", "+")
+}
+
+fn slowly_fitted(choice: Choice, texts: [Text], width: Width) -> FittedLabel {
+  ends = ends_of(choice.label)
+  var text = copy ends[ends.find_where(end => end.char_list().size <= width) else ends.size - 1]
+  left = as_spelled(text)
+  for phrase in texts[choice.first..choice.split] {
+    for end in ends_of(phrase).map(end => as_spelled(end)) {
+      if left == "" or end == left or (choice.is_shortened and end.starts_with(left)) {
+        text = choice.label
+      }
+    }
+  }
+
+  FittedLabel {
+    text: choice.label.last_bytes(text.size),
+    has_words_left_out: text != choice.label,
+    is_too_wide: text.char_list().size > width,
+  }
+}
+
+fn random_texts(seed: u16) -> List<Text> {
+  words = ["", "?", "e", "É", "go", "ego", "юг", "👍"]
+  var rng = random.new(seed), texts = List<Text>()
+  for _ in 0..2 + rng.below(40) {
+    var text = if texts.is_empty() { "" } else { "{texts[rng.below(texts.size)]} " }
+    text = text.first_chars(rng.below(30)) + words[rng.below(words.size)]
+    for _ in 0..rng.below(3) { text.add(" {words[rng.below(words.size)]}") }
+    texts.push(text)
+  }
+
+  texts
+}
+
+test "every choice is fitted as a slow model does it, at every width" (seed: u16) {
+  texts = random_texts(seed)
+  bytes = packed(texts)
+  var player = Picker.new(Tree.open(bytes)), seen = Set<Size>()
+  for position in 0..texts.size {
+    while player.prompt() is :choose(choice) {
+      if seen.add(choice.split) {
+        for width in 1..=choice.label.char_count() + 1 {
+          expect player.fitted_label(width) == slowly_fitted(choice, texts, width)
+        }
+      }
+
+      _ = player.press(if position < choice.split { :earlier } else { :later })
+    }
+
+    expect player.press(:confirm) == :send(Pick { position, text: texts[position] })
   }
 }

@@ -1,4 +1,4 @@
-// Reads a text's base letters on a controller.
+// Compares texts by their base letters, on a controller.
 //
 // labels.stet defines them, but needs the heap to do it. So the characters that take more than a
 // change of case are worked out when the program is built, and kept in a table.
@@ -8,12 +8,39 @@ must not panic
 import unicode
 import ./labels
 
+// Whether a player could take the phrase to have these words in it, or at its end if `is_end`.
+// Words with no letters set nothing apart, so any phrase could.
+pub fn seems_to_have(phrase: Str, words: Str, is_end: Bool) -> Bool {
+  claim never allocates
+
+  var wanted = Letters.new(words)
+  if wanted.next() is none { return true }
+
+  var rest = phrase, is_in_word = false
+  loop {
+    here = rest
+    char = rest.next_char() else return false
+    is_letter = letter_of(char, 0) is not none
+    if is_letter and not is_in_word and seems_to_start_with(here, words, is_end) { return true }
+    is_in_word = is_letter
+  }
+}
+
+fn seems_to_start_with(text: Str, words: Str, is_end: Bool) -> Bool {
+  var found = Letters.new(text), wanted = Letters.new(words)
+  while wanted.next() is some(letter) {
+    if found.next() != letter { return false }
+  }
+
+  not is_end or found.next() is none
+}
+
 // Yields the base letters of a text.
-pub type Letters { rest: Str, index: Size }
+type Letters { rest: Str, index: Size }
 
-pub fn Letters.new(take text: Str) -> Letters { Letters { rest: text, index: 0 } }
+fn Letters.new(take text: Str) -> Letters { Letters { rest: text, index: 0 } }
 
-pub Letters is Iterator {
+Letters is Iterator {
   fn next(edit self) -> Char? {
     claim never allocates
 
@@ -31,7 +58,7 @@ pub Letters is Iterator {
 }
 
 // Returns one of a character's base letters, or none if it doesn't have that many.
-pub fn letter_of(char: Char, index: Size) -> Char? {
+fn letter_of(char: Char, index: Size) -> Char? {
   if char is '가'..='힣' { return korean_letter(Int(char) - Int('가'), index) }
   if char > '\u{7f}' {
     first = exceptions.partition_point(row => row.char < char)

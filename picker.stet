@@ -4,6 +4,7 @@ must not panic
 
 import ./cursor { Cursor }
 import ./fit { FittedLabel, Width }
+import ./letters
 import ./outline { Outline }
 import ./search { Fork }
 import ./tree { Tree }
@@ -63,12 +64,21 @@ pub fn Picker.prompt(self) -> Prompt {
   :choose(Choice { label, is_shortened, first: node.first, split, end: node.end })
 }
 
-// Returns this choice's label for a display of that width, or none at a confirmation.
+// Returns this choice's label for a display of that width, or none at a confirmation. It stays
+// whole if what's left of it would point to a phrase on the earlier side.
 pub fn Picker.fitted_label(self, width: Width) -> FittedLabel? {
   claim never allocates
 
   :choose(choice) = @prompt() else return none
-  fit.to_width(choice.label, width)
+  fitted = fit.to_width(choice.label, width)
+  if not fitted.has_words_left_out { return fitted }
+  for position in choice.first..choice.split {
+    if letters.seems_to_have(@tree.phrase(position), fitted.text, not choice.is_shortened) {
+      return FittedLabel { text: choice.label, has_words_left_out: false, is_too_wide: true }
+    }
+  }
+
+  fitted
 }
 
 // An input that means nothing at this prompt is ignored, so one breath too many does no harm. After
