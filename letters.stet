@@ -11,13 +11,19 @@ import ./labels
 // Whether a player could take the phrase to have these words in it, or at its end if `is_end`.
 // Words with no letters set nothing apart, so any phrase could.
 pub fn seems_to_have(phrase: Str, words: Str, is_end: Bool) -> Bool {
+  claim result == could_have(phrase, words, is_end)
   claim never allocates
+  claim terminates
 
   var wanted = Letters.new(words)
   if wanted.next() is none { return true }
 
   var rest = phrase, is_in_word = false
   loop {
+    invariant has_letters(utf8_chars(rest), spelling(words), is_end, is_in_word)
+      == has_letters(utf8_chars(phrase), spelling(words), is_end, false)
+    decreases rest.size
+
     here = rest
     char = rest.next_char() else return false
     is_letter = letter_of(char, 0) is not none
@@ -27,8 +33,14 @@ pub fn seems_to_have(phrase: Str, words: Str, is_end: Bool) -> Bool {
 }
 
 fn seems_to_start_with(text: Str, words: Str, is_end: Bool) -> Bool {
+  claim result == starts_as(spelling(text), spelling(words), is_end)
+
   var found = Letters.new(text), wanted = Letters.new(words)
   while wanted.next() is some(letter) {
+    invariant starts_as(found.remaining(), wanted.remaining(), is_end)
+      == starts_as(spelling(text), spelling(words), is_end)
+    decreases wanted.remaining().size
+
     if found.next() != letter { return false }
   }
 
@@ -38,13 +50,26 @@ fn seems_to_start_with(text: Str, words: Str, is_end: Bool) -> Bool {
 // Yields the base letters of a text.
 type Letters { rest: Str, index: Size }
 
-fn Letters.new(take text: Str) -> Letters { Letters { rest: text, index: 0 } }
+fn Letters.new(take text: Str) -> Letters {
+  claim result.remaining() == spelling(text)
+
+  Letters { rest: text, index: 0 }
+}
 
 Letters is Iterator {
   fn next(edit self) -> Char? {
-    claim never allocates
+    claim if result is some(letter) {
+      (old self).remaining() == [letter] + @remaining()
+    } else {
+      (old self).remaining() == []
+    }
+
+    claim terminates
 
     loop {
+      invariant @remaining() == (old self).remaining()
+      decreases @rest.size
+
       var after = @rest
       char = try after.next_char()
       if letter_of(char, @index) is some(letter) {
@@ -59,6 +84,10 @@ Letters is Iterator {
 
 // Returns one of a character's base letters, or none if it doesn't have that many.
 fn letter_of(char: Char, index: Size) -> Char? {
+  claim if result is not none { index < max(3, exceptions.size) }
+  claim never panics
+  claim terminates
+
   if char is '가'..='힣' { return korean_letter(Int(char) - Int('가'), index) }
   if char > '\u{7f}' {
     first = exceptions.partition_point(row => row.char < char)
@@ -109,4 +138,76 @@ fn find_exceptions() -> List<Row> {
   }
 
   rows
+}
+
+// What `seems_to_have` returns.
+pub spec fn could_have(phrase: [u8], words: [u8], is_end: Bool) -> Bool {
+  spelling(words) == [] or has_letters(utf8_chars(phrase), spelling(words), is_end, false)
+}
+
+// The letters that are still to come.
+spec fn Letters.remaining(self) -> [Char] {
+  codes = utf8_chars(@rest)
+  if codes.size == 0 { [] } else { letters_from(codes[0], @index) + spelled(codes[1..]) }
+}
+
+spec fn letters_from(code: Int, index: Int) -> [Char] {
+  decreases max(3, exceptions.size) - index
+
+  if not (0 <= code < 0xd800 or 0xe000 <= code <= 0x10_ffff) { return [] }
+  if not (0 <= index < max(3, exceptions.size)) { return [] }
+  letter = letter_of(Char(u32(code)), index) else return []
+  [letter] + letters_from(code, index + 1)
+}
+
+spec fn spelled(codes: [Int]) -> [Char] { codes.flat_map(code => letters_from(code, 0)) }
+
+spec fn spelling(text: [u8]) -> [Char] { spelled(utf8_chars(text)) }
+
+spec fn starts_as(found: [Char], wanted: [Char], is_end: Bool) -> Bool {
+  if is_end { wanted == found } else { wanted.is_prefix_of(found) }
+}
+
+// Whether these code points have the wanted letters from the start of a word.
+spec fn has_letters(codes: [Int], wanted: [Char], is_end: Bool, is_in_word: Bool) -> Bool {
+  decreases codes.size
+
+  codes.size > 0
+    and ((not is_in_word and starts_as(spelled(codes), wanted, is_end))
+      or has_letters(codes[1..], wanted, is_end, letters_from(codes[0], 0) != []))
+}
+
+// Whatever the other characters' letters are, a phrase that really has the words seems to.
+pub proof fn true_words_are_seen(phrase: Str, at: Int, words: Str, is_end: Bool) {
+  require 0 <= at <= phrase.size and (at == 0 or phrase[at - 1] == ' ')
+  require if is_end { phrase.bytes[at..] == words } else { phrase.bytes[at..].starts_with(words) }
+  claim could_have(phrase, words, is_end)
+
+  utf8_chars_join(words, phrase.bytes[at + words.size..])
+  if at > 0 and spelling(words) != [] {
+    utf8_chars_cut(phrase, at - 1)
+    found_after_space(
+      utf8_chars(phrase.bytes[..at - 1]),
+      utf8_chars(phrase.bytes[at..]),
+      spelling(words),
+      is_end,
+      false,
+    )
+  }
+}
+
+proof fn found_after_space(
+  front: [Int],
+  back: [Int],
+  wanted: [Char],
+  is_end: Bool,
+  is_in_word: Bool,
+) {
+  require has_letters(back, wanted, is_end, false)
+  claim has_letters(front + [' '] + back, wanted, is_end, is_in_word)
+  decreases front.size
+
+  if front.size > 0 {
+    found_after_space(front[1..], back, wanted, is_end, letters_from(front[0], 0) != [])
+  }
 }

@@ -67,7 +67,22 @@ pub fn Picker.prompt(self) -> Prompt {
 // Returns this choice's label for a display of that width, or none at a confirmation. It stays
 // whole if what's left of it would point to a phrase on the earlier side.
 pub fn Picker.fitted_label(self, width: Width) -> FittedLabel? {
+  claim (result is none) == (@prompt() is :confirm(_))
+  claim if @prompt() is :choose(choice) and result is some(fitted) {
+    fit.is_end_of(fitted, choice.label, width)
+      and (if choice.label.char_count() <= width { fitted.text == choice.label })
+      and (if fitted.has_words_left_out { not @could_mislead(choice, fitted.text) })
+  }
+
+  // Nothing else keeps a label from being fitted.
+  claim if @prompt() is :choose(choice) and result is some(fitted) {
+    fitted == fit.to_width(choice.label, width)
+      or (fitted.text == choice.label
+        and @could_mislead(choice, fit.to_width(choice.label, width).text))
+  }
+
   claim never allocates
+  claim terminates
 
   :choose(choice) = @prompt() else return none
   fitted = fit.to_width(choice.label, width)
@@ -79,6 +94,14 @@ pub fn Picker.fitted_label(self, width: Width) -> FittedLabel? {
   }
 
   fitted
+}
+
+// Whether a player could take a phrase on the earlier side to have these words of the label.
+spec fn Picker.could_mislead(self, choice: Choice, words: [u8]) -> Bool {
+  any position in 0..@tree.size() {
+    choice.first <= position < choice.split
+      and letters.could_have(@tree.phrase(position), words, not choice.is_shortened)
+  }
 }
 
 // An input that means nothing at this prompt is ignored, so one breath too many does no harm. After

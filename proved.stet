@@ -1,8 +1,9 @@
 // Laws about several calls. This file is only here for its proofs, and users can't import it.
 
 import ./labels
+import ./letters
 import ./pack
-import ./phrasetree { Choice, Costs, Limit, Phrase, Route, Tree }
+import ./phrasetree { Choice, Costs, FittedLabel, Limit, Phrase, Route, Tree, Width }
 import ./picker { Input, Outcome, Picker, Prompt, choice_is_in_tree }
 
 // The whole picker is restored, and not just its prompt, so this holds for any number of steps
@@ -193,6 +194,33 @@ pub proof fn label_is_a_guide_word(picker: Picker, choice: Choice, wanted: Size)
   claim (tree.phrase(wanted) < choice.label) == (wanted < choice.split)
 
   label_points_to_its_side(picker, choice)
+}
+
+// In any tree, a player who finds what's left of a label in the phrase that they want, from the
+// start of one of its words, is right to go later.
+pub proof fn fitted_label_points_to_its_side(
+  picker: Picker,
+  width: Width,
+  choice: Choice,
+  fitted: FittedLabel,
+  wanted: Size,
+  at: Size,
+) {
+  require picker.prompt() == :choose(choice), choice.first <= wanted < choice.end
+  require picker.fitted_label(width) == fitted, fitted.has_words_left_out
+
+  spec phrase = picker.tree.phrase(wanted)
+
+  require at <= phrase.size and (at == 0 or phrase[at - 1] == ' ')
+  require if choice.is_shortened {
+    phrase.bytes[at..].starts_with(fitted.text)
+  } else {
+    phrase.bytes[at..] == fitted.text
+  }
+
+  claim wanted >= choice.split
+
+  letters.true_words_are_seen(phrase, at, fitted.text, not choice.is_shortened)
 }
 
 // Whether the phrases that are still in play are those at first..end.
