@@ -26,17 +26,44 @@ pub spec fn is_end_of(fitted: FittedLabel, label: [u8], width: Int) -> Bool {
 
 // Leaves out as few words as will make the label fit, and never the last one.
 pub fn to_width(label: Str, width: Width) -> FittedLabel {
+  spec left_out = label.size - result.text.size
+
+  claim is_end_of(result, label, width)
+
+  // No longer end of the label fits, and one that's too wide is only the last word.
+  claim every at in 0..left_out {
+    if at == 0 or is_later_word(label, at) { label.bytes[at..].char_count() > width }
+  }
+
+  claim if result.is_too_wide {
+    every at in left_out + 1..label.size { not is_later_word(label, at) }
+  }
+
   claim never allocates
+  claim terminates
 
   var start: Size = 0
-  while is_wider(label[start..], width) { start = next_word(label, start) else break }
+  while is_wider(label[start..], width) {
+    invariant start == 0 or is_later_word(label, start)
+    invariant every at in 0..start {
+      if at == 0 or is_later_word(label, at) { label.bytes[at..].char_count() > width }
+    }
+
+    decreases label.size - start
+
+    start = next_word(label, start) else break
+  }
 
   text = label[start..]
   FittedLabel { text, has_words_left_out: start > 0, is_too_wide: is_wider(text, width) }
 }
 
 // It doesn't count all of a long text, since it's asked again after each word.
-fn is_wider(text: Str, width: Width) -> Bool { text.size > 4 * width or text.char_count() > width }
+fn is_wider(text: Str, width: Width) -> Bool {
+  claim result == (text.char_count() > width)
+
+  text.size > 4 * width or text.char_count() > width
+}
 
 // Returns where the second word of `label[start..]` starts.
 fn next_word(label: Str, start: Size) -> Size? {

@@ -196,6 +196,7 @@ pub proof fn true_words_are_seen(phrase: Str, at: Int, words: Str, is_end: Bool)
   }
 }
 
+// A word starts after a space, whatever comes before that.
 proof fn found_after_space(
   front: [Int],
   back: [Int],
