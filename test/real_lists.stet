@@ -25,6 +25,27 @@ fn fits(phrase: Phrase, choice: Choice) -> Bool {
   }
 }
 
+// Fitted to 16 characters, it's the label, or last words of it that no earlier phrase has.
+fn check_fitted(picker: Picker, choice: Choice, phrases: [Phrase]) {
+  fitted = picker.fitted_label(16) else panic("{choice} has no label to fit")
+  if fitted.is_too_wide != (fitted.text.char_count() > 16) { panic("{fitted} has the wrong width") }
+  if fitted.text == choice.label and not fitted.has_words_left_out { return }
+
+  words = " {fitted.text}"
+  if not choice.label.ends_with(words) { panic("{fitted} isn't the last words of {choice}") }
+  for phrase in phrases[choice.first..choice.split] {
+    has_words = if choice.is_shortened {
+      phrase.text.contains(words)
+    } else {
+      phrase.text.ends_with(words)
+    }
+
+    if has_words {
+      panic("{fitted} points to {phrase.text}, on the earlier side")
+    }
+  }
+}
+
 // Visits every prompt below this one, which should offer the phrases at first..end, and backs up to
 // it again. Returns the effort of reaching each of them from here, as often as it's used.
 fn play(edit picker: Picker, phrases: [Phrase], first: Size, end: Size, costs: Costs) -> i128 {
@@ -45,6 +66,8 @@ fn play(edit picker: Picker, phrases: [Phrase], first: Size, end: Size, costs: C
   if (choice.first, choice.split, choice.end) != (first, split, end) {
     panic("the label of {choice} divides {first}..{end} at {split}")
   }
+
+  check_fitted(picker, choice, phrases)
 
   var effort = i128(0)
   sides = [(Input.earlier, first, split, costs.earlier), (Input.later, split, end, costs.later)]
