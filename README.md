@@ -43,6 +43,7 @@ To try it from a keyboard, build the demo with `stet build demo/main.stet -o tmp
 | `tree.size()`, `tree.phrase(position)` | Read the list back. |
 | `Picker.new(tree)` | Starts at the first prompt. A picker has a fixed size, however deep the tree is. |
 | `picker.prompt()` | Says what to show: a choice, or a phrase to confirm. |
+| `picker.fitted_label(width)` | Returns a choice's label for a display of 1 to 255 characters, or none at a confirmation. |
 | `picker.press(input)` | Takes `:earlier`, `:later`, `:back` or `:confirm`, and returns `:moved`, `:ignored` or `:send(pick)`. |
 | `Route.new(tree, position)` | Yields the `:earlier` and `:later` presses from the first prompt to that phrase's confirmation. It has a fixed size too. |
 
@@ -55,6 +56,38 @@ the list, so you may want to show all of `picker.tree.phrase(choice.split)`.
 
 Always show whether a label `is_shortened`. In the list "gather", "go left", "go", the phrase
 "go left" is on the later side of "go…", but on the earlier side of "go".
+
+## A narrow display
+At any choice, `picker.fitted_label(width)` leaves out as few whole words from the label's front as
+will make it fit. It needs no heap, works on any opened tree, and doesn't move the picker.
+
+```stet
+import local/phrasetree { Costs, Phrase, Picker, Tree }
+
+fn main() {
+  phrases = [
+    Phrase { text: "enemy spotted at the north bridge", uses: 1 },
+    Phrase { text: "enemy spotted at the north gate", uses: 1 },
+  ]
+  bytes = phrasetree.build(phrases, Costs { earlier: 1, later: 1 }).bytes
+  picker = Picker.new(Tree.open(bytes))
+  if picker.prompt() is :choose(choice) and picker.fitted_label(16) is some(fitted) {
+    front = if fitted.has_words_left_out { "…" } else { "" }
+    back = if choice.is_shortened { "…" } else { "" }
+    action = if fitted.is_too_wide { "Scroll" } else { "Show" }
+    Console.print("{action} [{front}{fitted.text}{back}]")  // Show […at the north g…]
+  }
+}
+```
+
+Each Unicode code point counts as one character, and the "…" marks are yours to draw. Only ordinary
+spaces divide words. A label `is_too_wide`, and has to scroll, in two cases:
+- Its last word doesn't fit. That word is never cut or left out.
+- What's left would point to the wrong side, so the label is given whole. If "ally at the north
+  gate" were on the earlier side above, "…at the north g…" would seem to mean that phrase.
+
+Always show whether a label `has_words_left_out`. The later side then starts at the first phrase in
+play that has what's left. That's only a guide word among phrases that start with the missing words.
 
 ## Limits and routes
 The phrase that matters most may never have been used, so the best tree may bury it. A limit, from 0
@@ -128,6 +161,11 @@ Running out of memory stops the program, and isn't a `BuildError`.
 The time for a press is an average. Backing up takes longer the deeper the prompt is: 2 ms at the
 bottom of a chain of 5,000 choices, which costs of 1 and 65,535 can give.
 
+Leaving words out of a label reads every phrase on its earlier side, so ask once for each prompt. At
+the first prompt that took 0.4 ms for 3,005 phrases, and 9 ms for 65,535. A last word that has
+thousands of hyphens can take seconds. Calling `fitted_label` adds about 120 KB to a controller's
+program, mostly Unicode tables. A program that never calls it is no larger or slower.
+
 ## What's proved
 **For any list, any costs and any limits** (`build` in phrasetree.stet, and proved.stet):
 - `build` finishes without a panic, if it has the memory, and refuses only a list that's empty or
@@ -155,14 +193,22 @@ bottom of a chain of 5,000 choices, which costs of 1 and 65,535 can give.
 - Backing up after a choice restores the whole picker, and so exactly the previous prompt.
 - An input that means nothing at its prompt changes nothing, and no other is ignored.
 - A phrase is sent when its prompt is confirmed, and at no other time. It's the one that was shown.
+- Every choice has a fitted label, and no confirmation does. A label that fits is given as it is.
+- A fitted label is the prompt's label, or the end of it from the start of a word. It says truly
+  whether words were left out, and whether it's too wide.
+- If words are left out, no phrase on the earlier side has what's left from the start of a word,
+  either byte for byte or in base letters. If the label is a whole phrase, none ends that way.
+- A label loses as few words as will make it fit, or all but the last if none will (fit.stet). The
+  only exception is that it stays whole if what's left fails the rule above, or has no base letters.
 
-Whatever the bytes are, opening them, prompting and pressing never panic, hang or use the heap. Nor
-does a route to one of their phrases. `Tree.open` doesn't check that a tree from another writer is
-the best one, or has helpful labels. The bytes don't record the limits.
+Whatever the bytes are, opening them, prompting, fitting and pressing never panic, hang or use the
+heap. Nor does a route to one of their phrases. `Tree.open` doesn't check that a tree from another
+writer is the best one, or has helpful labels. The bytes don't record the limits.
 
 ## What's only tested
 - Base letters leave out what a player can't rely on seeing, such as case, accents, spaces and
   punctuation. NOTES.md has the list. Every Unicode character is tried in its other cases and forms.
+- Fitting finds the same base letters without the heap. Every Unicode character is tried.
 - A label is no longer than it has to be, and doesn't stop at a space or inside a character that a
   person sees. The proofs would allow every label to be a whole phrase.
 - A label shows the whole of any number that it reaches, so it also guides a player through a list
@@ -177,11 +223,12 @@ the best one, or has helpful labels. The bytes don't record the limits.
 - Bytes with a flipped bit, or that are cut short, are refused.
 
 Beside the proofs, test/real_lists.stet builds lists of up to 65,535 phrases or 17 MB of text, visits
-every prompt by its label, backs up to it, and sends every phrase. test/full_size_within.stet presses
-every route of 3,000 phrases with limits, and times a refusal of 65,535. Otherwise time and memory
-are only measured.
+every prompt by its label, fits that label, backs up to it, and sends every phrase.
+test/full_size_within.stet presses every route of 3,000 phrases with limits, and times a refusal of
+65,535. Otherwise time and memory are only measured.
 
 ## What's checked at run time
-A cost or a limit that's out of range, or a position past the end in `tree.phrase` or `Route.new`, is
-the caller's mistake, and panics. Test a cost from outside with `phrasetree.Effort.of(n)`, and a limit
-with `phrasetree.Limit.of(n) else …`. Don't leave out the `else`, since `none` means no limit.
+A cost, a width or a limit that's out of range, or a position past the end in `tree.phrase` or
+`Route.new`, is the caller's mistake, and panics. Test a cost from outside with
+`phrasetree.Effort.of(n)`, a width with `phrasetree.Width.of(n)`, and a limit with
+`phrasetree.Limit.of(n) else …`. Don't leave out the `else`, since `none` means no limit.
