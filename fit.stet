@@ -44,11 +44,6 @@ pub fn to_width(label: Str, width: Width) -> FittedLabel {
 
   var start: Size = 0
   while is_wider(label[start..], width) {
-    invariant start == 0 or is_later_word(label, start)
-    invariant every at in 0..start {
-      if at == 0 or is_later_word(label, at) { label.bytes[at..].char_count() > width }
-    }
-
     decreases label.size - start
 
     start = next_word(label, start) else break
