@@ -171,20 +171,19 @@ program, mostly Unicode tables. A program that never calls it is no larger or sl
 - `build` finishes without a panic, if it has the memory, and refuses only a list that's empty or
   too long, or whose limits no order-keeping tree meets.
 - A refusal of limits names the earliest phrase whose limit can't be met with those before it, and
-  the least limit that could be.
+  the least limit that this phrase could have instead.
 - Its bytes open, and hold just the given phrases, in their order. Each one can be sent, whatever
   its count is.
 - A player who presses a phrase's route makes no more choices than its limit, or than the list's.
 - No other order-keeping tree that meets the limits takes less total effort than the one in those
   bytes. If another takes the same, it takes no less to reach every phrase once. outline.stet defines
   a tree, its effort and what meets a limit, and shares no code with the search.
-- `total_effort` is that tree's, and the presses that a player makes to reach each phrase cost what
-  it counts for them.
+- `total_effort` is what a player's choices cost, if they reach each phrase as often as it's used.
 - At every choice, the label is the first phrase on the later side, or a start of it. If it's
-  shortened, no phrase on the earlier side starts with it, either byte for byte or once both are
-  reduced to their base letters. Which letters those are is only tested.
-- If the list is sorted by its bytes and has no repeats, a phrase that's still in play sorts before
-  the label just when it's on the earlier side.
+  shortened, no phrase on the earlier side starts with it.
+- If the list is sorted by its bytes, so that "Z" comes before "a", and has no repeats, a phrase
+  that's still in play sorts before the label just when it's on the earlier side. That doesn't hold
+  for a fitted label with words left out.
 
 **For any bytes that `Tree.open` accepts** (picker.stet and proved.stet):
 - Every phrase in the tree can be reached from the first prompt, and sent.
@@ -196,18 +195,25 @@ program, mostly Unicode tables. A program that never calls it is no larger or sl
 - Every choice has a fitted label, and no confirmation does. A label that fits is given as it is.
 - A fitted label is the prompt's label, or the end of it from the start of a word. It says truly
   whether words were left out, and whether it's too wide.
-- If words are left out, no phrase on the earlier side has what's left from the start of a word,
-  either byte for byte or in base letters. If the label is a whole phrase, none ends that way.
-- A label loses as few words as will make it fit, or all but the last if none will (fit.stet). The
-  only exception is that it stays whole if what's left fails the rule above, or has no base letters.
+- If a shortened label loses words, no phrase on the earlier side has what's left, at its start or
+  after a space. If a label that's a whole phrase loses words, none ends with the words that are
+  left, but one may have them elsewhere: "…left" can be shown with "go left now" on the earlier side.
+- A label loses as few words as will make it fit, or all but the last if that's still too wide
+  (fit.stet). But it stays whole if what's left would fail the rule above, or have no base letters.
+
+**Where the proofs about labels stop.** A label differs from the earlier phrases, as above, both in
+its bytes and in its *base letters*, which leave out case, accents, spaces and punctuation. It isn't
+proved that base letters match what a player sees, and they don't always. An emoji, or a symbol such
+as "<" or "～", counts as a letter. So it can set a label apart, and it hides the start of a word:
+"…north g…" can be shown with "🔥north gate" on the earlier side. REVIEWS.md has the known cases.
 
 Whatever the bytes are, opening them, prompting, fitting and pressing never panic, hang or use the
 heap. Nor does a route to one of their phrases. `Tree.open` doesn't check that a tree from another
 writer is the best one, or has helpful labels. The bytes don't record the limits.
 
 ## What's only tested
-- Base letters leave out what a player can't rely on seeing, such as case, accents, spaces and
-  punctuation. NOTES.md has the list. Every Unicode character is tried in its other cases and forms.
+- Base letters leave out the differences that NOTES.md lists. Every Unicode character is tried in
+  its other cases and forms.
 - Fitting finds the same base letters without the heap. Every Unicode character is tried.
 - A label is no longer than it has to be, and doesn't stop at a space or inside a character that a
   person sees. The proofs would allow every label to be a whole phrase.
