@@ -37,8 +37,8 @@ These are gaps that could hurt a player, though most are deliberate.
   north bridge", "enemy spotted at the north gate" and "sniper spotted at the east gate". At width 16
   the first prompt is "…at the north g…", so a player who goes by the alphabet takes the wrong side
   for both west and east. In a sorted list of 3,000 made-up commands, 73 fitted labels hid words that
-  not every phrase in play starts with, and 2,107 phrases had such a label on their route that hid
-  another phrase's words. The whole labels guided every phrase rightly.
+  not every phrase in play starts with, and 2,107 phrases had one on their route whose hidden words
+  weren't their own. The whole labels guided every phrase rightly.
 - **Some labels stay whole, though the ticket would fit them.** Change the first phrase above to
   "ally spotted at the north gate", and "enemy spotted at the north g" has to scroll. In the list of
   3,000, only 9 labels scrolled, but one was at the first prompt, which comes before every phrase.
