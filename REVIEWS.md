@@ -65,3 +65,74 @@ All of it went through a separate program that added the package as the README s
   34; the edges of `Limit.of`, `Width.of` and `Effort.of`; the README's examples, and the demo.
 - 60 mixes of counts, costs and limits for 3,000 phrases. All took under 0.5 GB, and all but one, of
   the kind in bug 3, under 10 seconds.
+
+## 2027-01-08, a second look, at cde35c5
+The code is the same as above, so that review's bugs are still open. There are two more, both in
+labels, and neither touches an English list. Nothing wrong was ever sent. Counts and costs are 1
+unless they're given, and each label is the first prompt's.
+
+### Bugs, worst first
+**4. Some Cyrillic twins of Latin letters set a label apart, so it points to the wrong side.**
+- Input: "Yes", and the Kazakh "Үйге қайт", whose first letter is U+04AE.
+- Right: the label "Үй", as the Russian "У" gives "Уй". NOTES.md says that a label is never set
+  apart just by a Cyrillic twin, and only excepts twins outside Latin, Cyrillic and Greek.
+- Got: "Ү", shortened. A player who wants "Yes" sees "Ү…" and goes later, against rule 6.
+- The same happens with these, where the code point is the later phrase's twin:
+  "хIан" and "хӀун" (U+04C0, which is often typed as a Latin "I") give "хӀ…";
+  "хæдзар" and "хӕрзбон" (U+04D5) give "хӕ…"; "heal" and "һәм" (U+04BB) give "һ…";
+  and "Əla" and "Әрине" (U+04D8) give "Ә…".
+
+**5. A label stops inside a joined letter in Kannada, Sinhala and Bengali.**
+- Input: the Kannada "ಇಲ್ಲ" (no) and "ಕ್ಷಮಿಸಿ" (sorry).
+- Right: the label "ಕ್ಷ", which is written as one character. NOTES.md and README.md say that a label
+  never stops inside a character that a person sees. The Hindi "प्रा" and Telugu "ప్రా" stay whole.
+- Got: "ಕ್", shortened, a shape that the player won't find in that phrase.
+- The Sinhala "නවතින්න" and "ප්‍රහාරය" give "ප්" and a dangling U+200D, for "ප්‍ර". The Bengali "না"
+  and "অ্যাটাক" give "অ্", for "অ্যা". The cuts are at Unicode's default grapheme boundaries, so if
+  that's all the rule means, this is a gap. I saw the code points, and didn't draw them in a font.
+
+### More on bug 3
+Its input also misses 10 seconds at the ordinary costs of 1 and 3. Four runs took 7.0, 10.2, 12.9
+and 13.0 s. This machine's times vary a lot, but it built the README's 6 s row in 5.7 to 6.4 s. Of
+32 mixes of counts and limits at costs of 1 and 3, or 3 and 1, four took over 10 s, and all took
+under 0.5 GB.
+
+### For the owner to decide
+- **A Roman or Chinese numeral is cut short.** "go to act VIII" and "go to act IX" give "go to act
+  I…", so a player who goes by the numbers takes the later side for VIII. "武器十九" and "武器二十"
+  give "武器二…". README.md says that a label is "never part of a number", but that's only so for
+  digits.
+- **Fitting doesn't see where a Chinese or Japanese word starts.** Take "敌人在北门",
+  "请求队友立即增援 北桥附近", "请求队友立即增援 北门附近" and "撤退". Width 8 gives "…北门…" (north gate),
+  though the first phrase has that word and is on the earlier side. It follows NOTES.md, but does
+  the harm of bug 1, with no emoji or symbol in it.
+- **Phrases that differ only by a sign, a point or an emoticon aren't fitted.** After "set camera
+  pitch to -10", the label "set camera pitch to 10" scrolls at width 16, though "…pitch to 10" would
+  tell them apart as well as the whole does. So it is with "1.5" and "15", and with ":(" and ":)".
+- **How an accent is stored decides whether a label scrolls.** "réapprovisionnement nord" and
+  "réapprovisionnement avant" give "…a…" at width 16. If "é" is an "e" and U+0301, the label stays
+  whole and too wide.
+- **More look-alikes set a label apart.** "turn 90° left" and "turn 90º right" give "turn 90º…", and
+  "zoom 2x in" and "zoom 2×out" give "zoom 2×…". "regroup", and "reload" with a pasted U+FFFC in
+  front, give a label of just that placeholder.
+- **Repeated words slow fitting.** With 3,000 phrases that are "ha " 80 times and then a number, the
+  slowest `fitted_label` took 44 ms at width 16, and 0.44 s at width 200. Real text took at most 4.2 ms.
+
+### What else was tried, and was right
+All of it went through separate programs that added the package.
+- Real text: programs' translated messages in 171 locales, as lists of up to 3,000 phrases, with
+  300,262 choices. No shortened label stopped at a space or a digit, or inside one of Perl's
+  graphemes. Of the 38,997 labels that were wider than 16, all were fitted as the ticket says but
+  for 1,843, which NOTES.md's rule keeps whole.
+- Older versions. For 171 lists of up to 800 of those phrases, the bytes are the same as before
+  fitting (ee12f6c) and before limits (4dcd6b7). Trees that the first version packed (5f64fb8) open,
+  have the same choices, and can be fitted.
+- A controller that never fits a label has the same size, and runs the same number of instructions,
+  as before the ticket.
+- A controller that was built as a C library, as WebAssembly and as JavaScript gave the same fitted
+  labels and sent phrases for all 171 trees, with a step back and a stray confirmation at each
+  choice. The C one read from read-only memory that ended at an unreadable page. Its header gives
+  its own stack as under 6 KB.
+- Replacing a tree's bytes while a picker uses them doesn't compile.
+- Phrases with 100,000 flags, accents, joiners, digits, spaces or words each built and were fitted
+  within a second. Keycaps, joined emoji, NUL and CR LF gave the right labels.
