@@ -109,6 +109,48 @@ test "a width from outside can be tested" {
   }
 }
 
+test "a label stays whole if a phrase on the later side doesn't start with the words that would go" {
+  bytes = packed([
+    "defend the north bridge",
+    "defend the north camp",
+    "defend the north gate",
+    "scout the east gate",
+  ])
+  var player = Picker.new(Tree.open(bytes))
+  expect shown(player.fitted_label(16)) == "defend the north g (too wide)"
+  expect player.press(:earlier) == :moved
+  expect shown(player.fitted_label(16)) == "…the north c"
+}
+
+test "it stays whole if a phrase on the earlier side doesn't start with them" {
+  texts: List<Text> = [
+    "ally spotted at the west gate",
+    "enemy spotted at the north bridge",
+    "enemy spotted at the north gate",
+    "enemy spotted at the south gate",
+  ]
+  expect at_first_prompt(texts, 16) == "enemy spotted at the north g (too wide)"
+}
+
+test "it stays whole if the words that they all start with aren't enough to make it fit" {
+  texts: List<Text> = [
+    "go to the north bridge",
+    "go to the north camp",
+    "go to the north wall",
+    "go up the east hill",
+  ]
+  expect at_first_prompt(texts, 14) == "…to the north w"
+  expect at_first_prompt(texts, 13) == "go to the north w (too wide)"
+}
+
+test "they have to start with exactly the text that would go, spaces and all" {
+  expect at_first_prompt(["go north a", "go north b", "go north c", "gold"], 7)
+    == "go north c (too wide)"
+  expect at_first_prompt(["go to base", "Go to camp"], 4) == "Go to c (too wide)"
+  expect at_first_prompt(["go to base", "go  to camp"], 4) == "go  to c (too wide)"
+  expect at_first_prompt(["go", "go left"], 1) == "go l (too wide)"
+}
+
 // Fits the label that divides the last phrase from all the others.
 fn before_last(texts: [Text], width: Width) -> Text {
   var phrases = texts.map(text => Phrase { text, uses: 0 })
