@@ -196,6 +196,47 @@ pub proof fn label_is_a_guide_word(picker: Picker, choice: Choice, wanted: Size)
   label_points_to_its_side(picker, choice)
 }
 
+// In any tree, whatever phrase a player could still pick starts with all that a fitted label hides.
+pub proof fn fitted_label_hides_nothing_that_matters(
+  picker: Picker,
+  width: Width,
+  choice: Choice,
+  fitted: FittedLabel,
+  wanted: Size,
+) {
+  require picker.prompt() == :choose(choice), choice.first <= wanted < choice.end
+  require picker.fitted_label(width) == fitted
+
+  claim picker.tree.phrase(wanted)
+    .starts_with(choice.label.bytes[..choice.label.size - fitted.text.size])
+}
+
+// So a fitted label is still a guide word, for a player who skips those words of their own phrase.
+pub proof fn fitted_label_is_a_guide_word(
+  picker: Picker,
+  width: Width,
+  choice: Choice,
+  fitted: FittedLabel,
+  wanted: Size,
+) {
+  spec tree = picker.tree
+
+  require pack.has_clear_labels(tree), picker.prompt() == :choose(choice)
+  require picker.fitted_label(width) == fitted, choice.first <= wanted < choice.end
+  require every j in 0..tree.size() {
+    every i in 0..j { tree.phrase(i) < tree.phrase(j) }
+  }
+
+  spec hidden = choice.label.size - fitted.text.size
+
+  claim hidden <= tree.phrase(wanted).size
+    and (tree.phrase(wanted).bytes[hidden..] < fitted.text.bytes) == (wanted < choice.split)
+
+  label_is_a_guide_word(picker, choice, wanted)
+  fitted_label_hides_nothing_that_matters(picker, width, choice, fitted, wanted)
+  less_past(tree.phrase(wanted), choice.label, hidden)
+}
+
 // In any tree, a player who finds what's left of a label in the phrase that they want, from the
 // start of one of its words, is right to go later.
 pub proof fn fitted_label_points_to_its_side(
