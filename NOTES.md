@@ -1,16 +1,7 @@
 # Notes
 
 ## Open questions about the spec
-- **May a fitted label read like a phrase on the earlier side?** The ticket would fit "enemy at the
-  north g" to "…the north g…" even with "ally at the north gate" on the earlier side, and a player
-  who wants that would go later. Rule 6 outranks the ticket, so such a label is given whole and too
-  wide, and still scrolls.
-- **May words be left out that not every phrase in play starts with?** They are, as the ticket says.
-  What's left still picks out the phrase that divides the list, but it's no guide word: "ally at the
-  west gate" comes before "enemy at the north g", though "…the north g…" doesn't show that.
-  Leaving out only the words that they all share would make more labels scroll.
-- **May the spaces before a label's first word be left out by themselves?** They aren't, since the
-  ticket has spaces go only with words. At a width of 4, " go l" gives "l", and " left" is too wide.
+None.
 
 ## Rules that must always hold
 1. My phrases stay in the order that I gave.
@@ -25,6 +16,7 @@
 9. Pressing a phrase's route from the first prompt brings me to that phrase's confirmation.
 10. A label that already fits is shown just as it is.
 11. A fitted label is always the prompt's label, or the end of it from the start of a word.
+12. The words that a fitted label hides are the first words of every phrase that I could still pick.
 
 ## Other rules
 - Of the trees that meet the limits with the least weighted effort, it picks one with the least
@@ -63,7 +55,10 @@
 - A label can be fitted to a width of 1 to 255 code points, not counting any "…". It loses as few
   whole words from its front as will make it fit, and always keeps the last. Only ordinary spaces
   divide words. Fitting needs no heap, doesn't move the picker, and gives nothing at a confirmation.
-- Spaces at the end of a label stay with its last word, and count toward its width.
+- Spaces at the end of a label stay with its last word, and count toward its width. Those at its
+  start only go with a word: at a width of 4, " go l" gives "l", and " left" is too wide.
+- Words are left out only if every phrase in play, on both sides, starts with exactly the text that
+  would go, spaces and all. Otherwise the label is whole and too wide, even if fewer words could go.
 - No words are left out if a phrase on the earlier side seems to have what would be left, from the
   start of any of its words. They're compared as labels are, and there a word starts after anything
   that isn't a letter. If the label is a whole phrase, only a phrase that ends that way counts.

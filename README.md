@@ -81,13 +81,15 @@ fn main() {
 ```
 
 Each Unicode code point counts as one character, and the "…" marks are yours to draw. Only ordinary
-spaces divide words. A label `is_too_wide`, and has to scroll, in two cases:
+spaces divide words. A label `is_too_wide`, and has to scroll, in three cases:
 - Its last word doesn't fit. That word is never cut or left out.
-- What's left would point to the wrong side, so the label is given whole. If "ally at the north
-  gate" were on the earlier side above, "…at the north g…" would seem to mean that phrase.
+- Some phrase in play, on either side, doesn't start with exactly the text that would go, spaces and
+  all. The label is then given whole, as it would be above if "scout the east gate" were in play.
+- What's left would point to the wrong side, so the label is given whole. If "enemy spotted and ally
+  at the north gate" were on the earlier side above, "…at the north g…" would seem to mean that.
 
-Always show whether a label `has_words_left_out`. The later side then starts at the first phrase in
-play that has what's left. That's only a guide word among phrases that start with the missing words.
+Always show whether a label `has_words_left_out`. Every phrase in play starts with the missing words,
+so the player compares what's left with the rest of the phrase that they want.
 
 ## Limits and routes
 The phrase that matters most may never have been used, so the best tree may bury it. A limit, from 0
@@ -182,8 +184,8 @@ program, mostly Unicode tables. A program that never calls it is no larger or sl
 - At every choice, the label is the first phrase on the later side, or a start of it. If it's
   shortened, no phrase on the earlier side starts with it.
 - If the list is sorted by its bytes, so that "Z" comes before "a", and has no repeats, a phrase
-  that's still in play sorts before the label just when it's on the earlier side. That doesn't hold
-  for a fitted label with words left out.
+  that's still in play sorts before the label just when it's on the earlier side. So it is with a
+  fitted label, and the rest of the phrase after the words that it hides.
 
 **For any bytes that `Tree.open` accepts** (picker.stet and proved.stet):
 - Every phrase in the tree can be reached from the first prompt, and sent.
@@ -195,11 +197,13 @@ program, mostly Unicode tables. A program that never calls it is no larger or sl
 - Every choice has a fitted label, and no confirmation does. A label that fits is given as it is.
 - A fitted label is the prompt's label, or the end of it from the start of a word. It says truly
   whether words were left out, and whether it's too wide.
+- Every phrase that's still in play starts with exactly the text that a fitted label hides.
 - If a shortened label loses words, no phrase on the earlier side has what's left, at its start or
   after a space. If a label that's a whole phrase loses words, none ends with the words that are
   left, but one may have them elsewhere: "…left" can be shown with "go left now" on the earlier side.
 - A label loses as few words as will make it fit, or all but the last if that's still too wide
-  (fit.stet). But it stays whole if what's left would fail the rule above, or have no base letters.
+  (fit.stet). But it stays whole if that would break either rule above, in bytes or in base letters,
+  or would leave no base letters.
 
 **Where the proofs about labels stop.** A label differs from the earlier phrases, as above, both in
 its bytes and in its *base letters*, which leave out case, accents, spaces and punctuation. It isn't

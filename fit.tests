@@ -161,14 +161,15 @@ fn before_last(texts: [Text], width: Width) -> Text {
 
 test "a label stays whole if what's left would point to the earlier side" {
   texts: List<Text> = [
-    "ally at the north gate",
+    "enemy and ally at the north gate",
     "enemy at the north bridge",
     "enemy at the north gate",
   ]
   expect before_last(texts, 16) == "enemy at the north g (too wide)"
   expect before_last(texts, 20) == "enemy at the north g"
   expect before_last(texts[1..], 16) == "…at the north g"
-  expect before_last(["gate open", "north bridge", "north gate"], 1) == "north g (too wide)"
+  expect before_last(["north and east gate", "north bridge", "north gate"], 1)
+    == "north g (too wide)"
 }
 
 test "it stays whole for any phrase that looks as if it has what's left" {
@@ -179,17 +180,17 @@ test "it stays whole for any phrase that looks as if it has what's left" {
     "ally \"north gate\"",
     "ally n\u{43e}rth \u{ff47}ate",
   )
-  expect before_last([other, "enemy north bridge", "enemy north gate"], 7)
+  expect before_last(["enemy {other}", "enemy north bridge", "enemy north gate"], 7)
     == "enemy north g (too wide)"
 }
 
 test "other phrases that only have a part of what's left don't keep it whole" {
   other = each("attack", "ally north bridge", "ally north", "ally truenorth gate", "gate")
-  expect before_last([other, "enemy north bridge", "enemy north gate"], 7) == "…north g"
+  expect before_last(["enemy {other}", "enemy north bridge", "enemy north gate"], 7) == "…north g"
 }
 
-test "a phrase on the later side, or out of play, doesn't keep it whole" {
-  expect at_first_prompt(["a north bridge", "a north gate", "b north gate"], 7) == "…north g"
+test "a phrase that has what's left doesn't keep it whole from the later side, or out of play" {
+  expect at_first_prompt(["a north bridge", "a north gate", "a far north gate"], 7) == "…north g"
 
   bytes = packed(["a north bridge", "a north gate", "b north bridge", "b north gate"])
   var player = Picker.new(Tree.open(bytes))
@@ -199,7 +200,7 @@ test "a phrase on the later side, or out of play, doesn't keep it whole" {
 
 test "the end of a whole phrase is only mistaken for the end of another" {
   expect before_last(["go left now", "go left"], 4) == "…left"
-  expect before_last(["turn Left!", "go left now", "go left"], 4) == "go left (too wide)"
+  expect before_last(["go Left and Left!", "go left now", "go left"], 4) == "go left (too wide)"
   expect before_last(["go left", "go left"], 4) == "go left (too wide)"
 }
 
@@ -227,6 +228,11 @@ fn slowly_fitted(choice: Choice, texts: [Text], width: Width) -> FittedLabel {
   ends = ends_of(choice.label)
   var text = copy ends[ends.find_where(end => end.char_list().size <= width) else ends.size - 1]
   left = as_spelled(text)
+  hidden = choice.label.first_bytes(choice.label.size - text.size)
+  if not texts[choice.first..choice.end].all(phrase => phrase.starts_with(hidden)) {
+    text = choice.label
+  }
+
   for phrase in texts[choice.first..choice.split] {
     for end in ends_of(phrase).map(end => as_spelled(end)) {
       if left == "" or end == left or (choice.is_shortened and end.starts_with(left)) {

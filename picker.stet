@@ -65,7 +65,8 @@ pub fn Picker.prompt(self) -> Prompt {
 }
 
 // Returns this choice's label for a display of that width, or none at a confirmation. It stays
-// whole if what's left of it would point to a phrase on the earlier side.
+// whole unless every phrase in play starts with the words that would go, and what's left wouldn't
+// point to a phrase on the earlier side.
 pub fn Picker.fitted_label(self, width: Width) -> FittedLabel? {
   claim (result is none) == (@prompt() is :confirm(_))
   claim if @prompt() is :choose(choice) and result is some(fitted) {
@@ -87,20 +88,31 @@ pub fn Picker.fitted_label(self, width: Width) -> FittedLabel? {
   :choose(choice) = @prompt() else return none
   fitted = fit.to_width(choice.label, width)
   if not fitted.has_words_left_out { return fitted }
+
+  whole = FittedLabel { text: choice.label, has_words_left_out: false, is_too_wide: true }
+  hidden = choice.label.bytes[..choice.label.size - fitted.text.size]
+  for position in choice.first..choice.end {
+    if not @tree.phrase(position).starts_with(hidden) { return whole }
+  }
+
   for position in choice.first..choice.split {
     if letters.seems_to_have(@tree.phrase(position), fitted.text, not choice.is_shortened) {
-      return FittedLabel { text: choice.label, has_words_left_out: false, is_too_wide: true }
+      return whole
     }
   }
 
   fitted
 }
 
-// Whether a player could take a phrase on the earlier side to have these words of the label.
+// Whether it could mislead a player to show just these last words of the label. Either a phrase in
+// play doesn't start with the rest of it, or one on the earlier side could be taken to have them.
 spec fn Picker.could_mislead(self, choice: Choice, words: [u8]) -> Bool {
+  hidden = choice.label.bytes[..max(choice.label.size - words.size, 0)]
   any position in 0..@tree.size() {
-    choice.first <= position < choice.split
-      and letters.could_have(@tree.phrase(position), words, not choice.is_shortened)
+    phrase = @tree.phrase(position)
+    (choice.first <= position < choice.end and not phrase.starts_with(hidden))
+      or (choice.first <= position < choice.split
+        and letters.could_have(phrase, words, not choice.is_shortened))
   }
 }
 

@@ -25,7 +25,8 @@ fn fits(phrase: Phrase, choice: Choice) -> Bool {
   }
 }
 
-// Fitted to 16 characters, it's the label, or last words of it that no earlier phrase has.
+// Fitted to 16 characters, it's the label, or last words of it that no earlier phrase has. Every
+// phrase in play starts with the rest.
 fn check_fitted(picker: Picker, choice: Choice, phrases: [Phrase]) {
   fitted = picker.fitted_label(16) else panic("{choice} has no label to fit")
   if fitted.is_too_wide != (fitted.text.char_count() > 16) { panic("{fitted} has the wrong width") }
@@ -33,6 +34,11 @@ fn check_fitted(picker: Picker, choice: Choice, phrases: [Phrase]) {
 
   words = " {fitted.text}"
   if not choice.label.ends_with(words) { panic("{fitted} isn't the last words of {choice}") }
+  hidden = choice.label.trim_suffix(fitted.text)
+  if not phrases[choice.first..choice.end].all(phrase => phrase.text.starts_with(hidden)) {
+    panic("{fitted} hides words that matter at {choice}")
+  }
+
   for phrase in phrases[choice.first..choice.split] {
     has_words = if choice.is_shortened {
       phrase.text.contains(words)
