@@ -184,6 +184,23 @@ test "it stays whole for any phrase that looks as if it has what's left" {
     == "enemy north g (too wide)"
 }
 
+test "an emoji or a symbol doesn't hide the start of a word" {
+  others: List<Text> = ["attack north bridge", "attack north gate", "attack south"]
+  first: Text = each("attack 🔥north gate", "attack <north gate>", "attack go->north gate")
+  expect at_first_prompt([first] + others, 8) == "attack north g (too wide)"
+  expect at_first_prompt(["attack 🔥east gate"] + others, 8) == "…north g"
+}
+
+test "nor does one at the start of a phrase" {
+  texts: List<Text> = [
+    "🔥north gate is burning",
+    "reinforcements north bridge",
+    "reinforcements north gate",
+    "retreat",
+  ]
+  expect at_first_prompt(texts, 16) == "reinforcements north g (too wide)"
+}
+
 test "other phrases that only have a part of what's left don't keep it whole" {
   other = each("attack", "ally north bridge", "ally north", "ally truenorth gate", "gate")
   expect before_last(["enemy {other}", "enemy north bridge", "enemy north gate"], 7) == "…north g"
