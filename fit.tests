@@ -241,6 +241,11 @@ fn as_spelled(text: Str) -> Text {
   text.replace(" ", "").replace("?", "").replace("É", "e").replace("👍", "+")
 }
 
+// Puts spaces wherever a player sees a word of `random_texts` start.
+fn as_words(text: Str) -> Text {
+  text.replace("?", " ").replace("👍", " 👍 ").replace("<", " < ")
+}
+
 fn slowly_fitted(choice: Choice, texts: [Text], width: Width) -> FittedLabel {
   ends = ends_of(choice.label)
   var text = copy ends[ends.find_where(end => end.char_list().size <= width) else ends.size - 1]
@@ -251,7 +256,7 @@ fn slowly_fitted(choice: Choice, texts: [Text], width: Width) -> FittedLabel {
   }
 
   for phrase in texts[choice.first..choice.split] {
-    for end in ends_of(phrase).map(end => as_spelled(end)) {
+    for end in ends_of(as_words(phrase)).map(end => as_spelled(end)) {
       if left == "" or end == left or (choice.is_shortened and end.starts_with(left)) {
         text = choice.label
       }
@@ -266,12 +271,16 @@ fn slowly_fitted(choice: Choice, texts: [Text], width: Width) -> FittedLabel {
 }
 
 fn random_texts(seed: u16) -> List<Text> {
-  words = ["", "?", "e", "É", "go", "ego", "юг", "👍"]
+  words = ["", "?", "e", "É", "go", "ego", "юг", "👍", "<"]
   var rng = random.new(seed), texts = List<Text>()
   for _ in 0..2 + rng.below(40) {
     var text = if texts.is_empty() { "" } else { "{texts[rng.below(texts.size)]} " }
     text = text.first_chars(rng.below(30)) + words[rng.below(words.size)]
-    for _ in 0..rng.below(3) { text.add(" {words[rng.below(words.size)]}") }
+    for _ in 0..rng.below(3) {
+      if rng.below(4) > 0 { text.add(" ") }
+      text.add(words[rng.below(words.size)])
+    }
+
     texts.push(text)
   }
 

@@ -4,6 +4,52 @@ test "a text's letters are read in order" {
   expect Letters.new("온 오").list() == "\u{110b}\u{1169}\u{11ab}\u{110b}\u{1169}".char_list()
 }
 
+fn chars_with(property: Str) -> List<Char> {
+  ranges = unicode.property_ranges(property) else panic("that isn't a property")
+  var chars = List<Char>()
+  for range in ranges.chunks(2) {
+    for code in range[0]..=range[1] { chars.push(Char(u32(code))) }
+  }
+
+  chars
+}
+
+// Though no spaces are around it, a word starts both at it and after it.
+fn expect_own_word(symbol: Str) {
+  phrase = "go{symbol}north gate"
+  for words in ["north g", "{symbol}north g"] {
+    expect (symbol, words, seems_to_have(phrase, words, is_end: false)) == (symbol, words, true)
+  }
+}
+
+// The pictographs include the places that Unicode keeps for later emoji.
+test "every symbol and emoji in Unicode is a word of its own" {
+  for char in chars_with(each("Symbol", "Other_Number", "Extended_Pictographic")) {
+    expect_own_word("{char}")
+  }
+}
+
+test "so is an emoji of several code points, or a font's own icon" {
+  for key in "0123456789#*".chars {
+    expect_own_word("{key}\u{fe0f}\u{20e3}")
+    expect_own_word("{key}\u{20e3}")
+  }
+
+  for emoji in ["❤\u{fe0f}", "👍🏽", "🇰🇿", "👩\u{200d}🚒", "\u{e000}", "\u{f8ff}"] {
+    expect_own_word(emoji)
+  }
+}
+
+test "no other letter or digit in Unicode divides a word" {
+  set_time_limit(120s)
+  pictographs = Set.of(chars_with("Extended_Pictographic"))
+  for char in chars_with(each("Letter", "Decimal_Number", "Letter_Number")) {
+    if pictographs.has(char) or labels.letters_of(char).is_empty() { continue }
+    expect (char, seems_to_have("go{char}north gate", "north g", is_end: false)) == (char, false)
+    expect (char, seems_to_have("go{char}north", "{char}north", is_end: true)) == (char, false)
+  }
+}
+
 test "every character has the letters that labels are built with" {
   set_time_limit(120s)
   for code in 0..=0x10_ffff {
