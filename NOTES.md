@@ -61,6 +61,9 @@ None.
   would go, spaces and all. Otherwise the label is whole and too wide, even if fewer words could go.
 - No words are left out if a phrase on the earlier side seems to have what would be left, from the
   start of any of its words. They're compared as labels are, and there a word starts after anything
-  that isn't a letter. If the label is a whole phrase, only a phrase that ends that way counts.
-  Nor are any left out if what's left would have no letters.
+  that isn't a letter or a digit. If the label is a whole phrase, only a phrase that ends that way
+  counts. Nor are any left out if what's left would have no letters.
+- In that search, each emoji or symbol is a word of its own. So is a mark such as "①" or "½", and a
+  private-use or unassigned character. A word may also start inside an emoji of several code points,
+  which can only keep a label whole.
 - A direction mark is left out with its word, so a fitted label may have only the one that closes it.

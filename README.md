@@ -87,6 +87,7 @@ spaces divide words. A label `is_too_wide`, and has to scroll, in three cases:
   all. The label is then given whole, as it would be above if "scout the east gate" were in play.
 - What's left would point to the wrong side, so the label is given whole. If "enemy spotted and ally
   at the north gate" were on the earlier side above, "…at the north g…" would seem to mean that.
+  An emoji or a symbol in that phrase counts as a word of its own, so "🔥at the north gate" would too.
 
 Always show whether a label `has_words_left_out`. Every phrase in play starts with the missing words,
 so the player compares what's left with the rest of the phrase that they want.
@@ -208,8 +209,7 @@ program, mostly Unicode tables. A program that never calls it is no larger or sl
 **Where the proofs about labels stop.** A label differs from the earlier phrases, as above, both in
 its bytes and in its *base letters*, which leave out case, accents, spaces and punctuation. It isn't
 proved that base letters match what a player sees, and they don't always. An emoji, or a symbol such
-as "<" or "～", counts as a letter. So it can set a label apart, and it hides the start of a word:
-"…north g…" can be shown with "🔥north gate" on the earlier side. REVIEWS.md has the known cases.
+as "<" or "～", counts as a letter, so it can set a label apart. REVIEWS.md has the known cases.
 
 Whatever the bytes are, opening them, prompting, fitting and pressing never panic, hang or use the
 heap. Nor does a route to one of their phrases. `Tree.open` doesn't check that a tree from another
@@ -218,7 +218,8 @@ writer is the best one, or has helpful labels. The bytes don't record the limits
 ## What's only tested
 - Base letters leave out the differences that NOTES.md lists. Every Unicode character is tried in
   its other cases and forms.
-- Fitting finds the same base letters without the heap. Every Unicode character is tried.
+- Fitting finds the same base letters without the heap, and takes each emoji or symbol as a word of
+  its own. Every Unicode character is tried for its letters, and every symbol for its word.
 - A label is no longer than it has to be, and doesn't stop at a space or inside a character that a
   person sees. The proofs would allow every label to be a whole phrase.
 - A label shows the whole of any number that it reaches, so it also guides a player through a list

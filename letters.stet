@@ -27,8 +27,28 @@ pub fn seems_to_have(phrase: Str, words: Str, is_end: Bool) -> Bool {
     here = rest
     char = rest.next_char() else return false
     is_letter = letter_of(char, 0) is not none
-    if is_letter and not is_in_word and seems_to_start_with(here, words, is_end) { return true }
-    is_in_word = is_letter
+    is_own_word = is_letter and is_symbol(char, rest)
+    starts_word = is_own_word or (is_letter and not is_in_word)
+    if starts_word and seems_to_start_with(here, words, is_end) { return true }
+    is_in_word = is_letter and not is_own_word
+  }
+}
+
+// Whether a character is an emoji or a symbol, given the text that comes after it.
+fn is_symbol(char: Char, after: Str) -> Bool {
+  claim result == starts_with_symbol([Int(char)] + utf8_chars(after))
+
+  if not char.is_digit() { return is_always_symbol(char) }
+  var rest = after
+  rest.next_char() is some('\u{fe0f}' | '\u{20e3}')  // These make a keycap of the digit.
+}
+
+// Marks such as "①" count too, and so do a font's own icons, and emoji that are newer than Stet.
+fn is_always_symbol(char: Char) -> Bool {
+  match unicode.category(char) {
+    :math_symbol | :currency_symbol | :modifier_symbol | :other_symbol => true
+    :other_number | :private_use | :unassigned => true
+    else => char == 'ℹ'  // It's the one emoji that Unicode calls a letter.
   }
 }
 
@@ -173,8 +193,21 @@ spec fn has_letters(codes: [Int], wanted: [Char], is_end: Bool, is_in_word: Bool
   decreases codes.size
 
   codes.size > 0
-    and ((not is_in_word and starts_as(spelled(codes), wanted, is_end))
-      or has_letters(codes[1..], wanted, is_end, letters_from(codes[0], 0) != []))
+    and (((not is_in_word or starts_with_symbol(codes))
+        and starts_as(spelled(codes), wanted, is_end))
+      or has_letters(codes[1..], wanted, is_end, starts_with_word_letter(codes)))
+}
+
+spec fn starts_with_symbol(codes: [Int]) -> Bool {
+  code = codes.first() else return false
+  if not (0 <= code < 0xd800 or 0xe000 <= code <= 0x10_ffff) { return false }
+  if '0' <= code <= '9' { return codes.get(1) is some(0xfe0f | 0x20e3) }
+  is_always_symbol(Char(u32(code)))
+}
+
+// Whether a letter that came next would be in the same word as the first of these code points.
+spec fn starts_with_word_letter(codes: [Int]) -> Bool {
+  codes.size > 0 and letters_from(codes[0], 0) != [] and not starts_with_symbol(codes)
 }
 
 // Whatever the other characters' letters are, a phrase that really has the words seems to.
@@ -209,6 +242,12 @@ proof fn found_after_space(
   decreases front.size
 
   if front.size > 0 {
-    found_after_space(front[1..], back, wanted, is_end, letters_from(front[0], 0) != [])
+    found_after_space(
+      front[1..],
+      back,
+      wanted,
+      is_end,
+      starts_with_word_letter(front + [' '] + back),
+    )
   }
 }
