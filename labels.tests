@@ -81,6 +81,14 @@ test "a stroke through a letter, or its twin in another alphabet, doesn't set a 
   expect last_label(["Cover me", "Стой"]) == "Ст"
 }
 
+test "nor does a Cyrillic twin that Russian doesn't have" {
+  expect last_label(["Yes", "\u{4ae}йге қайт"]) == "\u{4ae}й"
+  expect last_label(["хIан", "х\u{4c0}ун"]) == "х\u{4c0}у"
+  expect last_label(["хæдзар", "х\u{4d5}рзбон"]) == "х\u{4d5}р"
+  expect last_label(["heal", "\u{4bb}ава"]) == "\u{4bb}а"
+  expect last_label(["Əla", "\u{4d8}рине"]) == "\u{4d8}р"
+}
+
 test "a label doesn't cut a number short, or off from its unit" {
   expect last_label(["slot 8", "slot 9", "slot 10"]) == "slot 10"
   expect last_label(["buy 900 arrows", "buy 1,000 arrows"]) == "buy 1,000 a"
