@@ -130,14 +130,36 @@ test "no space or punctuation mark in Unicode is enough to set a label apart" {
   }
 }
 
-test "letters of the same shape don't set a label apart" {
-  // Each group's letters are from different alphabets: Latin, Cyrillic or Greek.
-  groups = "AАΑ BВΒ CС EЕΕ HНΗ IІΙ JЈ KКΚ MМΜ NΝ OОΟ PРΡ SЅ TТΤ XХΧ YУΥ ZΖ ГΓ ПΠ ФΦ"
-  for group in groups.words() {
-    for first in group.chars {
-      for second in group.chars {
-        expect last_label(["{first}rm", "{second}dd"]) == "{second}d"
-      }
+// Each group's letters are from different alphabets: Latin, Cyrillic or Greek.
+const twins = "AАΑ BВΒ CС EЕΕ HНΗҺ IІΙӀ JЈ KКΚ MМΜ NΝ OОΟ PРΡ SЅ TТΤ XХΧ YУΥҮ ZΖ ÆӔ ƏӘ ГΓ ПΠ ФΦ"
+
+// Both cases of each letter, with and without an accent.
+fn forms_of(group: Str) -> List<Text> {
+  var forms = List<Text>()
+  for char in "{group}{unicode.lower_simple(group)}".chars {
+    forms.extend(["{char}", unicode.nfc("{char}\u{308}")])
+  }
+
+  forms
+}
+
+test "letters of the same shape don't set a label apart, in either case or with an accent" {
+  forms = forms_of(each(twins.words().list()))
+  for first in forms {
+    for second in forms {
+      expect last_label(["{first}rm", "{second}dd"]) == "{second}d"
+    }
+  }
+}
+
+test "a twin gets the label that its letter would, after any phrase of the alphabet" {
+  group = each(twins.words().list()).char_list()
+  for other in "abcdefghijklmnopqrstuvwxyzæəгпф".chars {
+    earlier = "{other}em"
+    size = last_label([earlier, "{group[0]}mdd"]).char_count()
+    for twin in group[1..] {
+      expect (twin, earlier, last_label([earlier, "{twin}mdd"]).char_count())
+        == (twin, earlier, size)
     }
   }
 }
@@ -171,6 +193,10 @@ table Piece   | typed: Str | seen: Str {
   combined    | "E\u{301}" | "e"
   cyrillic    | "\u{415}"  | "e"
   greek       | "\u{395}"  | "e"
+  schwa       | "ə"        | "e"
+  schwa_twin  | "\u{4d8}"  | "e"
+  ash         | "Æ"        | "ae"
+  ash_twin    | "\u{4d5}"  | "ae"
   space       | " "        | " "
   no_break    | "\u{a0}"   | " "
   soft_hyphen | "\u{ad}"   | ""
