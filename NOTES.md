@@ -1,7 +1,10 @@
 # Notes
 
 ## Open questions about the spec
-None.
+- **Does "Ӛ" (U+04DA) count as the twin "Ә"?** It does, as it's that letter with an accent, and
+  rule 6 wouldn't hold if an accent set the two apart. So do the raised forms of "ә", "ү" and "ӏ"
+  (U+1E04B, U+1E04F and U+1E050). The ticket doesn't name these, and would have a list with only
+  them keep its bytes, but its labels can now be longer.
 
 ## Rules that must always hold
 1. My phrases stay in the order that I gave.
@@ -45,9 +48,9 @@ None.
 - A label never stops inside a character that a person sees, or at a space that has more after it.
   If it reaches a number, it takes all of that and the next letter, as in "wait 30 s".
 - A label is never set apart just by case, accents, skin tone, spaces, punctuation, an invisible
-  character, a ligature or wide form of the same letters, or a Cyrillic or Greek twin such as "С"
-  for "C". If nothing shorter sets it apart, it's the whole phrase. The vowel signs of Hindi and
-  Thai count as accents.
+  character, a ligature or wide form of the same letters, or a Cyrillic or Greek twin that
+  README.md lists. If nothing shorter sets it apart, it's the whole phrase. The vowel signs of Hindi
+  and Thai count as accents. "Æ" and its twin count as "ae", and "Ə" and its twin as "e".
 - A label keeps its phrase's direction marks, and may stop before the one that closes them.
 - A label allows for no font or language, which limits rule 6. "I" and "l", "O" and "0", and twins
   outside Latin, Cyrillic and Greek count as different. And a label can seem to sort earlier than it

@@ -57,6 +57,15 @@ the list, so you may want to show all of `picker.tree.phrase(choice.split)`.
 Always show whether a label `is_shortened`. In the list "gather", "go left", "go", the phrase
 "go left" is on the later side of "go…", but on the earlier side of "go".
 
+A label is never set apart just by case, accents, spaces, punctuation or a twin from another
+alphabet. These are the twins, in upper and lower case:
+
+| Alphabet | Its letters | Count as |
+|-|-|-|
+| Cyrillic | А В С Е Н Һ І Ӏ Ј К М О Р Ѕ Т Х У Ү Ӕ Ә | the Latin A B C E H H I I J K M O P S T X Y Y Æ Ə |
+| Greek | Α Β Ε Η Ι Κ Μ Ν Ο Ρ Τ Χ Υ Ζ | the Latin A B E H I K M N O P T X Y Z |
+| Greek | Γ Π Φ | the Cyrillic Г П Ф |
+
 ## A narrow display
 At any choice, `picker.fitted_label(width)` leaves out as few whole words from the label's front as
 will make it fit. It needs no heap, works on any opened tree, and doesn't move the picker.

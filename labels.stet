@@ -97,9 +97,10 @@ pub fn letters_of(char: Char) -> List<Char> {
 
   var letters = List<Char>()
   for part in unicode.fold_full(unicode.upper(unicode.nfkd("{char}"))).chars {
-    // This drops the accents that Unicode doesn't split off, as in "ø" and "ł".
-    for plain in text_search.fold("{part}").chars {
-      if counts_as_letter(plain) { letters.push(look_alike(plain)) }
+    // This drops the accents that Unicode doesn't split off, as in "ø" and "ł". It also makes "ae"
+    // of "æ" and "e" of "ə", so a twin has to become its Latin letter first.
+    for plain in text_search.fold("{look_alike(part)}").chars {
+      if counts_as_letter(plain) { letters.push(plain) }
     }
   }
 
@@ -108,27 +109,29 @@ pub fn letters_of(char: Char) -> List<Char> {
 
 // Cyrillic and Greek letters whose capitals have the same shape as those of another alphabet.
 pub table look_alike(letter: Char) -> Char {
-  'а' or 'α' => 'a'
-  'в' or 'β' => 'b'
-  'с'        => 'c'
-  'е' or 'ε' => 'e'
-  'н' or 'η' => 'h'
-  'і' or 'ι' => 'i'
-  'ј'        => 'j'
-  'к' or 'κ' => 'k'
-  'м' or 'μ' => 'm'
-  'ν'        => 'n'
-  'о' or 'ο' => 'o'
-  'р' or 'ρ' => 'p'
-  'ѕ'        => 's'
-  'т' or 'τ' => 't'
-  'х' or 'χ' => 'x'
-  'у' or 'υ' => 'y'
-  'ζ'        => 'z'
-  'γ'        => 'г'
-  'π'        => 'п'
-  'φ'        => 'ф'
-  else       => letter
+  'а' or 'α'        => 'a'
+  'в' or 'β'        => 'b'
+  'с'               => 'c'
+  'е' or 'ε'        => 'e'
+  'н' or 'һ' or 'η' => 'h'
+  'і' or 'ӏ' or 'ι' => 'i'
+  'ј'               => 'j'
+  'к' or 'κ'        => 'k'
+  'м' or 'μ'        => 'm'
+  'ν'               => 'n'
+  'о' or 'ο'        => 'o'
+  'р' or 'ρ'        => 'p'
+  'ѕ'               => 's'
+  'т' or 'τ'        => 't'
+  'х' or 'χ'        => 'x'
+  'у' or 'ү' or 'υ' => 'y'
+  'ζ'               => 'z'
+  'ӕ'               => 'æ'
+  'ә'               => 'ə'
+  'γ'               => 'г'
+  'π'               => 'п'
+  'φ'               => 'ф'
+  else              => letter
 }
 
 const blank_braille_cell: Char = '\u{2800}'
