@@ -75,6 +75,14 @@ test "a kind of apostrophe, quotation mark or dash doesn't set a label apart" {
   expect last_label(["re-arm", "re\u{2011}load"]) == "re\u{2011}l"
 }
 
+test "nor does a kind of wave dash" {
+  expect last_label(["よろしく\u{301c}おつかれ", "よろしく\u{ff5e}おねがい"])
+    == "よろしく\u{ff5e}おね"
+  expect last_label(["よろしく\u{ff5e}おつかれ", "よろしく\u{301c}おねがい"])
+    == "よろしく\u{301c}おね"
+  expect last_label(["thanks all", "thanks~ team"]) == "thanks~ t"
+}
+
 test "a stroke through a letter, or its twin in another alphabet, doesn't set a label apart" {
   expect last_label(["ost", "øl her"]) == "øl"
   expect last_label(["lato", "łuk"]) == "łu"
