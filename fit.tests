@@ -221,6 +221,13 @@ test "the end of a whole phrase is only mistaken for the end of another" {
   expect before_last(["go left", "go left"], 4) == "go left (too wide)"
 }
 
+test "what's left is found whichever mark a phrase has between its words" {
+  marks = ["", " ", "-", "\u{30fb}", "~", "\u{301c}", "\u{ff5e}"]
+  (theirs, own) = (each(marks), each(marks))
+  texts: List<Text> = ["go far north{theirs}gate", "go north{own}bridge", "go north{own}gate"]
+  expect before_last(texts, 7) == "go north{own}g (too wide)"
+}
+
 test "punctuation isn't enough to leave" {
   expect before_last(["ready now", "ready ?"], 1) == "ready ? (too wide)"
 }

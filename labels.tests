@@ -213,6 +213,9 @@ table Piece   | typed: Str | seen: Str {
   letter_like | "\u{2bc}"  | "'"
   acute       | "\u{b4}"   | "'"
   backtick    | "`"        | "'"
+  wave_dash   | "\u{301c}" | "~"
+  wide_tilde  | "\u{ff5e}" | "~"
+  tilde       | "~"        | "~"
   thumb       | "👍"       | "+"
   toned_thumb | "👍🏽"       | "+"
 }
@@ -221,7 +224,9 @@ fn as_typed(pieces: [Piece]) -> Text { pieces.map(piece => piece.typed).join("")
 
 fn as_seen(pieces: [Piece]) -> Text { pieces.map(piece => piece.seen).join("") }
 
-fn as_spelled(pieces: [Piece]) -> Text { as_seen(pieces).replace(" ", "").replace("'", "") }
+fn as_spelled(pieces: [Piece]) -> Text {
+  as_seen(pieces).replace(" ", "").replace("'", "").replace("~", "")
+}
 
 fn random_phrases(seed: u16) -> List<List<Piece>> {
   var rng = random.new(seed), phrases = List<List<Piece>>()
