@@ -58,7 +58,7 @@ Always show whether a label `is_shortened`. In the list "gather", "go left", "go
 "go left" is on the later side of "go…", but on the earlier side of "go".
 
 A label is never set apart just by case, accents, spaces, punctuation or a twin from another
-alphabet. These are the twins, in upper and lower case:
+alphabet. "〜", "～" and "~" are all punctuation. These are the twins, in upper and lower case:
 
 | Alphabet | Its letters | Count as |
 |-|-|-|
@@ -218,7 +218,7 @@ program, mostly Unicode tables. A program that never calls it is no larger or sl
 **Where the proofs about labels stop.** A label differs from the earlier phrases, as above, both in
 its bytes and in its *base letters*, which leave out case, accents, spaces and punctuation. It isn't
 proved that base letters match what a player sees, and they don't always. An emoji, or a symbol such
-as "<" or "～", counts as a letter, so it can set a label apart. REVIEWS.md has the known cases.
+as "<" or "+", counts as a letter, so it can set a label apart. REVIEWS.md has the known cases.
 
 Whatever the bytes are, opening them, prompting, fitting and pressing never panic, hang or use the
 heap. Nor does a route to one of their phrases. `Tree.open` doesn't check that a tree from another

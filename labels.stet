@@ -141,7 +141,8 @@ pub fn counts_as_letter(char: Char) -> Bool {
   match unicode.category(char) {
     :uppercase_letter | :lowercase_letter | :titlecase_letter | :modifier_letter => true
     :decimal_number | :letter_number | :other_number => true
-    :math_symbol | :currency_symbol | :private_use => true
+    :currency_symbol | :private_use => true
+    :math_symbol => char is not '~' | '\u{ff5e}'  // People type these for the wave dash, "〜".
     :other_symbol => char != blank_braille_cell
     :other_letter | :unassigned => not unicode.is_default_ignorable(char)
     else => false
