@@ -1,3 +1,4 @@
+import codec
 import random
 import ./phrasetree { Costs, Phrase }
 import ./picker { Choice, Pick, Picker }
@@ -311,4 +312,32 @@ test "every choice is fitted as a slow model does it, at every width" (seed: u16
 
     expect player.press(:confirm) == :send(Pick { position, text: texts[position] })
   }
+}
+
+// Gives the first prompt's label, and then that label at a width of 2.
+fn labels_in(hex: Str) -> (Text, Text) {
+  bytes = codec.from_hex(hex) else panic("that isn't hex")
+  player = Picker.new(Tree.open(bytes))
+  :choose(choice) = player.prompt() else panic("there's no choice")
+  (choice.label, shown(player.fitted_label(2)))
+}
+
+test "a tree from an older version keeps its labels, and is fitted by today's rules" {
+  // "say Yes" and "say Үйге"
+  expect labels_in("505401020005030107d37361792059657373617920d2aed0b9d0b3d0b541eafdfa")
+    == ("say \u{4ae}", "say \u{4ae} (too wide)")
+
+  // "say hi all" and "say hi~ team"
+  expect labels_in("50540102000503010af673617920686920616c6c7361792068697e207465616d3a07cfa3")
+    == ("say hi~", "say hi~ (too wide)")
+
+  // "go to base" and "Go to camp"
+  expect labels_in("50540102000503010af4676f20746f2062617365476f20746f2063616d70a14e4488")
+    == ("Go to c", "Go to c (too wide)")
+}
+
+test "a list with no new twin or wave dash is packed as the older version did it" {
+  hex = "50540102000503010af4676f20746f2062617365676f20746f2063616d70714d19c7"
+  expect codec.hex(packed(["go to base", "go to camp"])) == hex
+  expect labels_in(hex) == ("go to c", "…c")
 }
