@@ -50,7 +50,7 @@ To try it from a keyboard, build the demo with `stet build demo/main.stet -o tmp
 Your controller decides which breaths mean `:back` and `:confirm`, such as a long sip and a long puff.
 
 **Labels.** A choice's label is the start of the first phrase on its later side: just enough that no
-phrase on its earlier side starts the same way, and never part of a number. In a sorted list it reads
+phrase on its earlier side starts the same way, and never part of a number in digits. In a sorted list it reads
 like a dictionary's guide word. In any other order, or with several alphabets, the player has to know
 the list, so you may want to show all of `picker.tree.phrase(choice.split)`.
 
@@ -100,6 +100,18 @@ spaces divide words. A label `is_too_wide`, and has to scroll, in three cases:
 
 Always show whether a label `has_words_left_out`. Every phrase in play starts with the missing words,
 so the player compares what's left with the rest of the phrase that they want.
+
+## What labels can't know
+The package can't know every font and language, so a label can still mislead in these ways.
+- Look-alikes that aren't listed above, such as "❤" and "♥", count as different.
+- A character is one of Unicode's default graphemes, so a label may stop inside a joined letter in
+  Kannada, Sinhala or Bengali.
+- Only digits make a number, and not Roman or Chinese numerals. Fitting may cut a number that's
+  written with spaces.
+- Fitting doesn't see where a word starts inside unspaced Chinese or Japanese.
+
+A tree keeps the labels that it was packed with, so build it again to get a newer version's. They're
+always fitted by the controller's version.
 
 ## Limits and routes
 The phrase that matters most may never have been used, so the best tree may bury it. A limit, from 0
@@ -218,7 +230,8 @@ program, mostly Unicode tables. A program that never calls it is no larger or sl
 **Where the proofs about labels stop.** A label differs from the earlier phrases, as above, both in
 its bytes and in its *base letters*, which leave out case, accents, spaces and punctuation. It isn't
 proved that base letters match what a player sees, and they don't always. An emoji, or a symbol such
-as "<" or "+", counts as a letter, so it can set a label apart. REVIEWS.md has the known cases.
+as "<" or "+", counts as a letter, so it can set a label apart. "What labels can't know" has the
+known limits.
 
 Whatever the bytes are, opening them, prompting, fitting and pressing never panic, hang or use the
 heap. Nor does a route to one of their phrases. `Tree.open` doesn't check that a tree from another
