@@ -1,0 +1,44 @@
+// Times 3,000 phrases whose limits need every layer of the search. slow/build_times.stet has more.
+
+import crc
+import phrasetree { Costs, Input, Phrase, Route, Tree }
+import unix { Process }
+
+fn heavy_ends() -> List<Phrase> {
+  var phrases = List.filled_by(3000, at => Phrase { text: "p{at}", uses: 0 })
+  phrases[0] = Phrase { text: "p0", uses: 100, limit: 32 }
+  phrases[2998].limit = 2
+  phrases[2999].uses = 100
+  phrases
+}
+
+// The scripts run side by side, so this leaves out any wait for a core.
+fn cpu_time() -> Duration {
+  :ok(user, system, _) = Process.resource_usage() else panic("the CPU time can't be read")
+  Duration.from_ms((user + system) / 1000)
+}
+
+// The checksum is that of the bytes from before the search was made faster.
+fn check(later: phrasetree.Effort, total_effort: i128, checksum: u32) {
+  started = cpu_time()
+  packed = phrasetree.build(heavy_ends(), Costs { earlier: 1, later })
+  took = cpu_time() - started
+  if packed.total_effort != total_effort { panic("the total is {packed.total_effort}") }
+  if crc.crc32(0, packed.bytes[..packed.bytes.size - 4]) != checksum { panic("the bytes changed") }
+
+  tree = Tree.open(packed.bytes)
+  routes = [0, 2998, 2999].map(position => Route.new(tree, position).list())
+  if routes != [[Input.earlier, :earlier, :earlier], [:earlier, :later], [:later]] {
+    panic("the routes are {routes}")
+  }
+
+  if took >= 10s { panic("at costs of 1 and {later}, the build took {took}") }
+}
+
+fn main() {
+  check(later: 3, total_effort: 600, checksum: 104_973_813)
+  check(later: 65_535, total_effort: 6_553_800, checksum: 112_165_783)
+
+  :ok(_, _, peak_bytes) = Process.resource_usage() else panic("the peak memory can't be read")
+  if peak_bytes >= 1_000_000_000 { panic("a build took {peak_bytes} bytes") }
+}
