@@ -171,14 +171,14 @@ more if the earlier switch is the harder one, or if the most used phrases come f
 
 Limits add next to nothing if the tree that you'd get without them meets them. A refusal takes
 milliseconds, however long the list is. Otherwise there's another search for each depth up to the
-largest limit. The last row is close to the worst case, for which 3,000 phrases took from 3 to 7.5
-seconds on a busy machine, and under 0.5 GB.
+largest limit. The slowest lists that were found have a limit of 32, and much-used phrases at both
+ends. For those, 3,000 phrases took from 3 to 6 seconds on a busy machine, and under 0.5 GB.
 
 | Limits | Costs | 3,000 phrases | 5,000 | 10,000 | 20,000 | 65,535, estimated |
 |-|-|-:|-:|-:|-:|-:|
-| 4 on one phrase | 2 and 5 | 0.8 s, in 200 MB | 3 s, in 530 MB | 14 s, in 2.1 GB | 39 s, in 8.4 GB | 90 GB |
-| 16 on the list | 2 and 5 | 1.3 s, in 230 MB | 4 s, in 600 MB | 16 s, in 2.3 GB | 51 s, in 8.6 GB | 90 GB |
-| 32 on every 100th | 300 and 1 | 6 s, in 430 MB | 17 s, in 1.1 GB | 45 s, in 4.4 GB | not measured | 190 GB |
+| 4 on one phrase | 2 and 5 | 0.4 s, in 190 MB | 1 s, in 510 MB | 6 s, in 2.1 GB | 20 s, in 8.4 GB | 90 GB |
+| 16 on the list | 2 and 5 | 0.7 s, in 220 MB | 1.6 s, in 590 MB | 8 s, in 2.2 GB | 25 s, in 8.2 GB | 90 GB |
+| 32 on every 100th | 300 and 1 | 2.5 s, in 430 MB | 8 s, in 1.1 GB | 21 s, in 4.4 GB | not measured | 190 GB |
 
 Running out of memory stops the program, and isn't a `BuildError`.
 
@@ -258,7 +258,9 @@ writer is the best one, or has helpful labels. The bytes don't record the limits
 Beside the proofs, test/real_lists.stet builds lists of up to 65,535 phrases or 17 MB of text, visits
 every prompt by its label, fits that label, backs up to it, and sends every phrase.
 test/full_size_within.stet presses every route of 3,000 phrases with limits, and times a refusal of
-65,535. Otherwise time and memory are only measured.
+65,535. test/build_time.stet holds two of the slowest builds of 3,000 phrases to 10 seconds and 1 GB,
+and slow/build_times.stet, which is run by hand, does so for 72 more. That limit isn't proved, and
+otherwise time and memory are only measured.
 
 ## What's checked at run time
 A cost, a width or a limit that's out of range, or a position past the end in `tree.phrase` or

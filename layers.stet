@@ -7,6 +7,8 @@
 
 part of search
 
+import hint
+
 // Returns the forks in the same order as `best_tree`.
 pub fn best_tree_within(limits: [Limit?], counts: [u32], costs: Costs) -> List<Fork> {
   require 1 <= counts.size <= max_phrases, limits.size == counts.size
@@ -59,11 +61,14 @@ fn choices_to(forks: [Fork], position: Size) -> Int {
 // This is more than the effort of the best tree within any limits.
 const too_much = i128(1) << 120
 
-type RangeEffort = i128 where 0 <= it < too_much
-
-// The least effort and the best split of the ranges that start at one phrase, at one depth, from
-// the shortest. They stop at the first that can't meet its limits, since no longer one can either.
-type Ranges { efforts: List<RangeEffort> = [], splits: List<u16> = [] }
+// What's known of the ranges at one depth. Those that start at one phrase stop at the first that
+// can't meet its limits, since no longer one can either.
+type Layer {
+  // Each range's least effort, plus the `split_term` of its first phrase.
+  efforts: Grid,
+  // Item [first][end - first - 1] is the best split of first..end.
+  splits: List<List<u16>>,
+}
 
 fn search_layers(limits: [Limit?], counts: [u32], costs: Costs) -> List<Fork> {
   proved require 1 <= counts.size <= max_phrases and limits.size == counts.size
@@ -133,132 +138,148 @@ fn fill_layers(before: [Presses], limits: [Limit?], deepest: Limit) -> Splits {
   proved require top.is_sound()
   claim result.size == deepest + 1 and has_layers(result, top, 0)
 
-  var splits = Splits.filled(deepest + 1, []), layer = List<Ranges>()
+  var splits = Splits.filled(deepest + 1, []), below = Grid.new(0)
   for depth in reverse 0..splits.size {
-    layer = fill_layer(layer, before, limits, depth, deepest)
-    splits[depth] = layer.map(ranges => ranges.splits)
+    layer = fill_layer(below, before, limits, depth, deepest)
+    below = layer.efforts
+    splits[depth] = layer.splits
   }
 
   splits
 }
 
 fn fill_layer(
-  below: [Ranges],
+  below: Grid,
   before: [Presses],
   limits: [Limit?],
   depth: Size,
   deepest: Limit,
-) -> List<Ranges> {
+) -> Layer {
   spec level = Level { before, limits, depth, deepest }
   proved require level.is_sound() and (depth == deepest or has_rows(below, level.below(), 0))
-  claim has_rows(result, level, 0)
+  claim has_rows(result.efforts, level, 0) and has_all_splits(result.splits, level, 0)
 
-  var layer = List.filled(limits.size, Ranges {})
+  var efforts = Grid.new(limits.size), splits = List<List<u16>>.filled(limits.size, [])
   for first in reverse 0..limits.size {
-    layer[first] = ranges_from(first, layer, below, before, limits, depth, deepest)
+    invariant efforts.has_rows(limits.size) and has_rows(efforts, level, first)
+    invariant has_all_splits(splits, level, first)
+
+    next_splits = if first + 1 < limits.size { splits[first + 1][..] } else { [] }
+    splits[first] =
+      fill_row(edit efforts, u16(first), next_splits, below, before, limits, depth, deepest)
+    proof row_is_done(efforts, level, first, splits[first].size)
   }
 
-  layer
+  Layer { efforts, splits }
 }
 
-// The layer has the ranges that start after `first`.
-fn ranges_from(
-  first: Size,
-  layer: [Ranges],
-  below: [Ranges],
+// Puts in the efforts of the ranges that start at `first`, and returns their best splits. A range
+// can only meet its limits if it still can without its first phrase, so the row stops where the
+// next one does, whose splits are `next_splits`.
+fn fill_row(
+  edit efforts: Grid,
+  first: u16,
+  next_splits: [u16],
+  below: Grid,
   before: [Presses],
   limits: [Limit?],
   depth: Size,
   deepest: Limit,
-) -> Ranges {
+) -> List<u16> {
   spec level = Level { before, limits, depth, deepest }
   proved require level.is_sound() and (depth == deepest or has_rows(below, level.below(), 0))
-  proved require first < limits.size and has_rows(layer, level, first + 1)
-  claim result.are_all(level, first)
-
-  // A lone phrase takes no effort, and its split only starts the search of the next longer range.
-  var ranges = Ranges { efforts: [0], splits: [u16(first + 1)] }
-  if first + 1 == limits.size { return ranges }
-  if is_spent(limits[first], depth) {
-    proof fine_is_too_much(level, first, first + 2)
-    return ranges
+  proved require first < limits.size and efforts.has_rows(limits.size)
+  proved require has_rows(efforts, level, first + 1)
+  proved require if first + 1 == limits.size {
+    next_splits.size == 0
+  } else {
+    are_all_splits(next_splits, level, first + 1)
   }
 
-  // A range can only meet its limits if it still can without its first phrase.
-  next_splits = layer[first + 1].splits
-  later_sides = if depth == deepest { layer } else { below }
-  ranges.efforts.reserve(next_splits.size)
-  ranges.splits.reserve(next_splits.size)
-  for at, next_split in next_splits {
-    invariant ranges.splits.size == at + 1 and ranges.are_right(level, first)
-    invariant level.fines(first, first + at + 1) == 0
+  claim efforts.has_rows(limits.size) and has_cells(efforts, level, first, first + result.size)
+  claim are_all_splits(result, level, first)
 
-    end = first + at + 2
-    if is_spent(limits[end - 1], depth) { return ranges }
+  hint.no_inline()  // Its loop is short of registers as it is.
+
+  // A lone phrase takes no effort, and its split only starts the search of the next longer range.
+  var splits: List<u16> = [first + 1], earliest = first + 1
+  lone_cell = split_term(before[first])
+  efforts.widen(first, Int(first) + 1 + next_splits.size)
+  efforts.put(first, Int(first) + 1, lone_cell)
+  if is_spent(limits[first], depth) {
+    proof if first + 1 < limits.size { fine_is_too_much(level, first, first + 2) }
+    return splits
+  }
+
+  (first_term, too_much_cell) = (-before[first].earlier, lone_cell + too_much)
+  splits.reserve(next_splits.size)
+  for at, next_split in next_splits {
+    invariant splits.size == at + 1 and has_best_splits(splits, level, first)
+    invariant earliest == splits[at] and level.fines(first, first + at + 1) == 0
+    invariant efforts.has_rows(limits.size)
+      and efforts.has_room(first, first + 1 + next_splits.size)
+    invariant has_cells(efforts, level, first, first + at + 1)
+
+    end = Int(first) + at + 2
+    if is_spent(limits[end - 1], depth) {
+      proof fine_is_too_much(level, first, end)
+      return splits
+    }
 
     proof knuths_rule(level, first, end - 1, first, end)
     proof knuths_rule(level, first, end, first + 1, end)
-    earlier_sides = if depth == deepest { ranges.efforts[..] } else { below[first].efforts[..] }
-    (earliest, latest) = (Size(ranges.splits[at]), min(Size(next_split), end - 1))
-    (split, effort) =
-      cheapest_split(earlier_sides, later_sides, before, first, end, earliest, latest)
-    proof side_sum_is_right(earlier_sides, later_sides, level, first, split, end)
-    proof side_sum_is_right(
-      earlier_sides,
-      later_sides,
-      level,
-      first,
-      level.best_split(first, end),
-      end,
-    )
-    if effort == too_much { return ranges }
-    ranges.efforts.push(effort)
-    ranges.splits.push(u16(split))
+    sides = if depth == deepest { efforts } else { below }
+    latest = if at == 0 { earliest } else { next_split }
+    (split, sum) = cheapest_split(sides, first, end, earliest, latest)
+    proof side_sum_is_right(sides, level, first, split, end)
+    proof side_sum_is_right(sides, level, first, level.best_split(first, end), end)
+
+    // The two sides have brought the terms for the split, and for this cell's own first phrase.
+    cell = sum + first_term + before[end].later
+    if cell >= too_much_cell { return splits }
+    efforts.put(first, end, cell)
+    splits.push(split)
+    earliest = split
   }
 
-  proof if first + next_splits.size + 1 < limits.size {
-    longer_is_harder(
-      level,
-      first,
-      first + 1,
-      first + next_splits.size + 2,
-      first + next_splits.size + 2,
-    )
+  proof if first + splits.size < limits.size {
+    longer_is_harder(level, first, first + 1, first + splits.size + 1, first + splits.size + 1)
   }
 
-  ranges
+  splits
 }
+
+// A fork's presses are a sum of separate terms for its `first`, `split` and `end`. This one is kept
+// with the later side's effort, so that trying a split takes just one addition.
+fn split_term(before: Presses) -> i128 { before.earlier - before.later }
 
 // Whether one more choice would break this limit.
 fn is_spent(limit: Limit?, depth: Int) -> Bool { limit is some(most) and most <= depth }
 
-// Returns the first split in earliest..=latest that takes the least effort, and that effort. It's
-// `too_much` if none of them meets the limits.
+// Returns the first split in earliest..=latest whose sides have the least sum, and that sum.
 inline fn cheapest_split(
-  earlier_sides: [RangeEffort],
-  later_sides: [Ranges],
-  before: [Presses],
-  first: Size,
+  sides: Grid,
+  first: u16,
   end: Size,
-  earliest: Size,
-  latest: Size,
-) -> (Size, i128) {
-  proved require first < earliest <= latest < end <= later_sides.size and end < before.size
+  earliest: u16,
+  latest: u16,
+) -> (u16, i128) {
+  proved require earliest <= latest < max_phrases
   claim earliest <= result.0 <= latest
-  claim result.1 == side_sum(earlier_sides, later_sides, before, first, result.0, end)
+  claim result.1 == sides.cell(first, result.0) + sides.cell(result.0, end)
   claim every split in earliest..=latest {
-    sum = side_sum(earlier_sides, later_sides, before, first, split, end)
+    sum = sides.cell(first, split) + sides.cell(split, end)
     if split < result.0 { result.1 < sum } else { result.1 <= sum }
   }
 
-  var best = earliest, least = too_much
+  var best = earliest, least = 3 * grid.blank
   for split in earliest..latest + 1 {
-    earlier_side = earlier_sides.get(split - first - 1) else continue
-    later_side = later_sides[split].efforts.get(end - split - 1) else continue
-    presses =
-      before[split].earlier - before[first].earlier + before[end].later - before[split].later
-    effort = earlier_side + later_side + presses
-    if effort < least { (best, least) = (split, effort) }
+    sum = i128(sides.get(first, split)) + sides.get(split, end)
+    if sum < least {
+      // As a branch, this lets the processor fetch the next range's sides before it has these.
+      hint.cold_path()
+      (best, least) = (split, sum)
+    }
   }
 
   (best, least)

@@ -14,6 +14,7 @@
 
 part layers, proofs/knuth, proofs/table, proofs/least_effort, proofs/layers
 
+import ./grid { Grid }
 import ./outline { Outline }
 import ./room { Limit }
 

@@ -18,9 +18,31 @@ spec fn are_within(limits: [Limit?], deepest: Int) -> Bool {
   }
 }
 
-// These are the efforts of the shortest ranges from `first`.
-spec fn has_efforts(efforts: [RangeEffort], level: Level, first: Int) -> Bool {
-  every at in 0..efforts.size { efforts[at] == level.least_effort(first, first + at + 1) }
+spec fn Level.split_term(self, position: Int) -> Int {
+  presses = @before.get(position) else return 0
+  presses.earlier - presses.later
+}
+
+// What a layer's grid holds for a range.
+spec fn Level.cell(self, first: Int, end: Int) -> Int {
+  effort = @least_effort(first, end)
+  if effort < too_much { effort + @split_term(first) } else { grid.blank }
+}
+
+// The grid has the ranges that start after `first`, and those from there up to `last_end`. It's
+// blank for the rest.
+spec fn has_cells(efforts: Grid, level: Level, first: Int, last_end: Int) -> Bool {
+  every row: Int, end: Int {
+    if 0 <= row < end <= level.limits.size {
+      is_done = row > first or (row == first and end <= last_end)
+      efforts.cell(row, end) == if is_done { level.cell(row, end) } else { grid.blank }
+    }
+  }
+}
+
+// It has just the ranges that start at `from` or after it.
+spec fn has_rows(efforts: Grid, level: Level, from: Int) -> Bool {
+  has_cells(efforts, level, from, level.limits.size)
 }
 
 spec fn has_best_splits(splits: [u16], level: Level, first: Int) -> Bool {
@@ -35,32 +57,19 @@ spec fn is_longest(size: Int, level: Level, first: Int) -> Bool {
         and level.least_effort(first, first + size + 1) >= too_much))
 }
 
-spec fn Ranges.are_right(self, level: Level, first: Int) -> Bool {
-  @efforts.size == @splits.size
-    and has_efforts(@efforts, level, first)
-    and has_best_splits(@splits, level, first)
+spec fn are_all_splits(splits: [u16], level: Level, first: Int) -> Bool {
+  has_best_splits(splits, level, first) and is_longest(splits.size, level, first)
 }
 
-spec fn Ranges.are_all(self, level: Level, first: Int) -> Bool {
-  @are_right(level, first) and is_longest(@splits.size, level, first)
-}
-
-// The layer has all the ranges that start at `from` or after it.
-spec fn has_rows(layer: [Ranges], level: Level, from: Int) -> Bool {
-  layer.size == level.limits.size and every first in 0..layer.size {
-    if first >= from { layer[first].are_all(level, first) }
-  }
-}
-
-spec fn has_all_splits(rows: [List<u16>], level: Level) -> Bool {
+spec fn has_all_splits(rows: [List<u16>], level: Level, from: Int) -> Bool {
   rows.size == level.limits.size and every first in 0..rows.size {
-    has_best_splits(rows[first], level, first) and is_longest(rows[first].size, level, first)
+    if first >= from { are_all_splits(rows[first], level, first) }
   }
 }
 
 spec fn has_layers(splits: [List<List<u16>>], top: Level, from: Int) -> Bool {
   every depth in 0..splits.size {
-    if depth >= from { has_all_splits(splits[depth], top.at(depth)) }
+    if depth >= from { has_all_splits(splits[depth], top.at(depth), 0) }
   }
 }
 
@@ -87,6 +96,19 @@ proof fn is_left_out(size: Int, level: Level, first: Int, end: Int) {
   claim level.least_effort(first, end) >= too_much
 
   longer_is_harder(level, first, first, first + size + 1, end)
+}
+
+// The cells that are still blank in a row are those of the ranges that take too much.
+proof fn row_is_done(efforts: Grid, level: Level, first: Int, size: Int) {
+  require level.is_sound(), 0 <= first
+  require is_longest(size, level, first), has_cells(efforts, level, first, first + size)
+  claim has_rows(efforts, level, first)
+
+  prove every end in first + size + 1..=level.limits.size {
+    level.least_effort(first, end) >= too_much
+  } by {
+    is_left_out(size, level, first, end)
+  }
 }
 
 proof fn split_is_kept(splits: [u16], level: Level, first: Int, end: Int) {
@@ -135,49 +157,32 @@ proof fn fine_is_too_much(level: Level, first: Int, end: Int) {
   sides_are_easier(level, first, level.best_split(first, end), end)
 }
 
-// What `cheapest_split` takes a split's effort to be.
-spec fn side_sum(
-  earlier_sides: [RangeEffort],
-  later_sides: [Ranges],
-  before: [Presses],
-  first: Int,
-  split: Int,
-  end: Int,
-) -> Int {
-  earlier_side = earlier_sides.get(split - first - 1) else return too_much
-  later_side = later_sides.get(split)?.efforts.get(end - split - 1) else return too_much
-  presses = earlier_presses(before, first, split) + later_presses(before, split, end)
-  min(Int(too_much), earlier_side + later_side + presses)
-}
-
-proof fn side_sum_is_right(
-  earlier_sides: [RangeEffort],
-  later_sides: [Ranges],
-  level: Level,
-  first: Int,
-  split: Int,
-  end: Int,
-) {
+// The cells of a split's sides give its effort, unless that's too much.
+proof fn side_sum_is_right(sides: Grid, level: Level, first: Int, split: Int, end: Int) {
   spec effort = level.both_sides(first, split, end)
   spec least = level.least_effort(first, end)
 
   require level.is_sound(), 0 <= first < split < end <= level.limits.size
-  require level.fines(first, end) == 0, has_rows(later_sides, level.below(), first + 1)
-  require has_efforts(earlier_sides, level.below(), first)
-  require first + earlier_sides.size >= end - 1
-    or is_longest(earlier_sides.size, level.below(), first)
+  require level.fines(first, end) == 0
+  require sides.cell(first, split) == level.below().cell(first, split)
+  require sides.cell(split, end) == level.below().cell(split, end)
 
-  claim side_sum(earlier_sides, later_sides, level.before, first, split, end)
-    == if effort < too_much { effort } else { too_much }
+  spec found = sides.cell(first, split)
+    + sides.cell(split, end)
+    - level.split_term(first)
+    - level.before[first].earlier
+    + level.before[end].later
+
+  claim if effort < too_much { found == effort } else { found >= too_much }
   claim 0 <= least <= effort
   claim if split < level.best_split(first, end) { least < effort }
   claim if split == level.best_split(first, end) { least == effort }
 
   compare_with_best(level, first, split, end)
   effort_is_not_negative(level, first, end)
-  if first + earlier_sides.size < split {
-    is_left_out(earlier_sides.size, level.below(), first, split)
-  }
+  sides_are_easier(level, first, split, end)
+  effort_is_not_negative(level.below(), first, split)
+  effort_is_not_negative(level.below(), split, end)
 }
 
 // If a tree's top is at this level, none of its choices takes a phrase past its limit.
