@@ -50,9 +50,9 @@ To try it from a keyboard, build the demo with `stet build demo/main.stet -o tmp
 Your controller decides which breaths mean `:back` and `:confirm`, such as a long sip and a long puff.
 
 **Labels.** A choice's label is the start of the first phrase on its later side: just enough that no
-phrase on its earlier side starts the same way, and never part of a number in digits. In a sorted list it reads
-like a dictionary's guide word. In any other order, or with several alphabets, the player has to know
-the list, so you may want to show all of `picker.tree.phrase(choice.split)`.
+phrase on its earlier side starts the same way, and never part of a number in digits. In a sorted
+list it reads like a dictionary's guide word. In any other order, or with several alphabets, the
+player has to know the list, so you may want to show all of `picker.tree.phrase(choice.split)`.
 
 Always show whether a label `is_shortened`. In the list "gather", "go left", "go", the phrase
 "go left" is on the later side of "go…", but on the earlier side of "go".
@@ -185,10 +185,11 @@ Running out of memory stops the program, and isn't a `BuildError`.
 The time for a press is an average. Backing up takes longer the deeper the prompt is: 2 ms at the
 bottom of a chain of 5,000 choices, which costs of 1 and 65,535 can give.
 
-Leaving words out of a label reads every phrase on its earlier side, so ask once for each prompt. At
-the first prompt that took 0.4 ms for 3,005 phrases, and 9 ms for 65,535. A last word that has
-thousands of hyphens can take seconds. Calling `fitted_label` adds about 120 KB to a controller's
-program, mostly Unicode tables. A program that never calls it is no larger or slower.
+Leaving words out of a label reads every phrase in play, so ask once for each prompt. In
+bench/fitting.stet, where nearly all are on the earlier side, that took 1.4 ms for 3,005 phrases, and
+30 ms for 65,535. A last word that has thousands of hyphens, emoji or symbols can take seconds.
+Calling `fitted_label` adds about 120 KB to a controller's program, mostly Unicode tables. A program
+that never calls it is no larger or slower.
 
 ## What's proved
 **For any list, any costs and any limits** (`build` in phrasetree.stet, and proved.stet):

@@ -86,17 +86,9 @@ fn main() -> u8 {
     presses = send_all(tree)
     press_ns = (Clock.monotonic() - opened).micros() * 1000 / presses
 
-    // The first prompt usually has the most phrases on its earlier side.
-    asked = Clock.monotonic()
-    fitted = Picker.new(tree).fitted_label(8)
-    fit_time = Clock.monotonic() - asked
-
     text_size = phrases.sum(phrase => phrase.text.size)
     Console.print("{usage}: {text_size} bytes of text, and {bytes.size - text_size} more")
     Console.print("  build {built - started}, open {opened - built}, a press {press_ns} ns")
-    if fitted is some(label) {
-      Console.print("  fitting the first label to [{label.text}] {fit_time}")
-    }
   }
 
   0
