@@ -161,9 +161,6 @@ fn fill_layer(
 
   var efforts = Grid.new(limits.size), splits = List<List<u16>>.filled(limits.size, [])
   for first in reverse 0..limits.size {
-    invariant efforts.has_rows(limits.size) and has_rows(efforts, level, first)
-    invariant has_all_splits(splits, level, first)
-
     next_splits = if first + 1 < limits.size { splits[first + 1][..] } else { [] }
     splits[first] =
       fill_row(edit efforts, u16(first), next_splits, below, before, limits, depth, deepest)
@@ -221,10 +218,7 @@ fn fill_row(
     invariant has_cells(efforts, level, first, first + at + 1)
 
     end = Int(first) + at + 2
-    if is_spent(limits[end - 1], depth) {
-      proof fine_is_too_much(level, first, end)
-      return splits
-    }
+    if is_spent(limits[end - 1], depth) { return splits }
 
     proof knuths_rule(level, first, end - 1, first, end)
     proof knuths_rule(level, first, end, first + 1, end)

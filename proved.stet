@@ -233,6 +233,8 @@ pub proof fn fitted_label_is_a_guide_word(
     and (tree.phrase(wanted).bytes[hidden..] < fitted.text.bytes) == (wanted < choice.split)
 
   label_is_a_guide_word(picker, choice, wanted)
+
+  // The phrase and the label start alike, so what follows decides their order.
   fitted_label_hides_nothing_that_matters(picker, width, choice, fitted, wanted)
   less_past(tree.phrase(wanted), choice.label, hidden)
 }

@@ -180,9 +180,6 @@ proof fn side_sum_is_right(sides: Grid, level: Level, first: Int, split: Int, en
 
   compare_with_best(level, first, split, end)
   effort_is_not_negative(level, first, end)
-  sides_are_easier(level, first, split, end)
-  effort_is_not_negative(level.below(), first, split)
-  effort_is_not_negative(level.below(), split, end)
 }
 
 // If a tree's top is at this level, none of its choices takes a phrase past its limit.
