@@ -7,8 +7,6 @@
 
 part of search
 
-import hint
-
 // Returns the forks in the same order as `best_tree`.
 pub fn best_tree_within(limits: [Limit?], counts: [u32], costs: Costs) -> List<Fork> {
   require 1 <= counts.size <= max_phrases, limits.size == counts.size
@@ -196,8 +194,6 @@ fn fill_row(
   claim efforts.has_rows(limits.size) and has_cells(efforts, level, first, first + result.size)
   claim are_all_splits(result, level, first)
 
-  hint.no_inline()  // Its loop is short of registers as it is.
-
   // A lone phrase takes no effort, and its split only starts the search of the next longer range.
   var splits: List<u16> = [first + 1], earliest = first + 1
   lone_cell = split_term(before[first])
@@ -258,23 +254,28 @@ inline fn cheapest_split(
   earliest: u16,
   latest: u16,
 ) -> (u16, i128) {
-  proved require earliest <= latest < max_phrases
+  proved require earliest <= latest
   claim earliest <= result.0 <= latest
   claim result.1 == sides.cell(first, result.0) + sides.cell(result.0, end)
-  claim every split in earliest..=latest {
-    sum = sides.cell(first, split) + sides.cell(split, end)
-    if split < result.0 { result.1 < sum } else { result.1 <= sum }
+  claim every other in earliest..=latest {
+    sum = sides.cell(first, other) + sides.cell(other, end)
+    if other < result.0 { result.1 < sum } else { result.1 <= sum }
   }
 
-  var best = earliest, least = 3 * grid.blank
-  for split in earliest..latest + 1 {
-    sum = i128(sides.get(first, split)) + sides.get(split, end)
+  var best = earliest, least = side_sum(sides, first, earliest, end), split = earliest
+  while split < latest {
+    split += 1
+    sum = side_sum(sides, first, split, end)
     if sum < least {
-      // As a branch, this lets the processor fetch the next range's sides before it has these.
-      hint.cold_path()
+      // The return keeps this a branch, so the processor can run ahead to the next range's sides.
+      if split == latest { return (split, sum) }
       (best, least) = (split, sum)
     }
   }
 
   (best, least)
+}
+
+inline fn side_sum(sides: Grid, first: u16, split: u16, end: Size) -> i128 {
+  i128(sides.get(first, split)) + sides.get(split, end)
 }
