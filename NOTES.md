@@ -45,15 +45,15 @@
 - A list of one phrase has no choices, but the phrase still has to be confirmed.
 - Phrases are stored exactly as given, even if they're empty or repeated. A label can't tell repeats
   apart, or phrases that look the same, but the positions in a prompt and in a sent phrase do.
-- A label never stops inside a character that a person sees, or at a space that has more after it.
-  If it reaches a number, it takes all of that and the next letter, as in "wait 30 s".
+- A label never stops inside one of Unicode's default graphemes, or at a space that has more after
+  it. If it reaches a number, it takes all of that and the next letter, as in "wait 30 s".
 - A label is never set apart just by case, accents, skin tone, spaces, punctuation, an invisible
   character, a ligature or wide form of the same letters, or a Cyrillic or Greek twin that
   README.md lists. If nothing shorter sets it apart, it's the whole phrase. The vowel signs of Hindi
   and Thai count as accents. "Æ" and its twin count as "ae", and "Ə" and its twin as "e".
 - A label keeps its phrase's direction marks, and may stop before the one that closes them.
-- A label allows for no font or language, which limits rule 6. "I" and "l", "O" and "0", and twins
-  outside Latin, Cyrillic and Greek count as different. And a label can seem to sort earlier than it
+- A label allows for no font or language, which limits rule 6. "I" and "l", "O" and "0", and any
+  twins that README.md doesn't list count as different. And a label can seem to sort earlier than it
   does, as a Cyrillic "А" does after "Heal", or the "c" of the Czech "chata" after "hrad".
 - A label can be fitted to a width of 1 to 255 code points, not counting any "…". It loses as few
   whole words from its front as will make it fit, and always keeps the last. Only ordinary spaces

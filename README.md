@@ -93,7 +93,7 @@ Each Unicode code point counts as one character, and the "…" marks are yours t
 spaces divide words. A label `is_too_wide`, and has to scroll, in three cases:
 - Its last word doesn't fit. That word is never cut or left out.
 - Some phrase in play, on either side, doesn't start with exactly the text that would go, spaces and
-  all. The label is then given whole, as it would be above if "scout the east gate" were in play.
+  all. The label is then given whole, as it would be above with "scout the east gate" in play.
 - What's left would point to the wrong side, so the label is given whole. If "enemy spotted and ally
   at the north gate" were on the earlier side above, "…at the north g…" would seem to mean that.
   An emoji or a symbol in that phrase counts as a word of its own, so "🔥at the north gate" would too.
@@ -225,8 +225,8 @@ that never calls it is no larger or slower.
   after a space. If a label that's a whole phrase loses words, none ends with the words that are
   left, but one may have them elsewhere: "…left" can be shown with "go left now" on the earlier side.
 - A label loses as few words as will make it fit, or all but the last if that's still too wide
-  (fit.stet). But it stays whole if that would break either rule above, in bytes or in base letters,
-  or would leave no base letters.
+  (fit.stet). But it stays whole if a phrase in play doesn't start with those words, if an earlier
+  one has what's left, as above or in its base letters, or if what's left has no base letters.
 
 **Where the proofs about labels stop.** A label differs from the earlier phrases, as above, both in
 its bytes and in its *base letters*, which leave out case, accents, spaces and punctuation. It isn't
@@ -259,9 +259,9 @@ writer is the best one, or has helpful labels. The bytes don't record the limits
 Beside the proofs, test/real_lists.stet builds lists of up to 65,535 phrases or 17 MB of text, visits
 every prompt by its label, fits that label, backs up to it, and sends every phrase.
 test/full_size_within.stet presses every route of 3,000 phrases with limits, and times a refusal of
-65,535. test/build_time.stet holds two of the slowest builds of 3,000 phrases to 10 seconds and 1 GB,
-and slow/build_times.stet, which is run by hand, does so for 72 more. That limit isn't proved, and
-otherwise time and memory are only measured.
+65,535. test/build_time.stet holds two of the slowest builds of 3,000 phrases to 10 seconds and
+1 GB, and slow/build_times.stet, which is run by hand, does so for 72 mixes. That limit isn't proved,
+and otherwise time and memory are only measured.
 
 ## What's checked at run time
 A cost, a width or a limit that's out of range, or a position past the end in `tree.phrase` or
