@@ -172,7 +172,7 @@ more if the earlier switch is the harder one, or if the most used phrases come f
 Limits add next to nothing if the tree that you'd get without them meets them. A refusal takes
 milliseconds, however long the list is. Otherwise there's another search for each depth up to the
 largest limit. The slowest lists that were found have a limit of 32, and much-used phrases at both
-ends. For those, 3,000 phrases took from 3 to 6 seconds on a busy machine, and under 0.5 GB.
+ends. For those, 3,000 phrases took from 3 to 7 seconds on a busy machine, and under 0.5 GB.
 
 | Limits | Costs | 3,000 phrases | 5,000 | 10,000 | 20,000 | 65,535, estimated |
 |-|-|-:|-:|-:|-:|-:|
