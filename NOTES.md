@@ -1,11 +1,5 @@
 # Notes
 
-## Open questions about the spec
-- **Does "Ӛ" (U+04DA) count as the twin "Ә"?** It does, as it's that letter with an accent, and
-  rule 6 wouldn't hold if an accent set the two apart. So do the raised forms of "ә", "ү" and "ӏ"
-  (U+1E04B, U+1E04F and U+1E050). The ticket doesn't name these, and would have a list with only
-  them keep its bytes, but its labels can now be longer.
-
 ## Rules that must always hold
 1. My phrases stay in the order that I gave.
 2. No other tree that keeps my order and meets my limits would cost me less effort in all.

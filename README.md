@@ -66,6 +66,9 @@ alphabet. "〜", "～" and "~" are all punctuation. These are the twins, in uppe
 | Greek | Α Β Ε Η Ι Κ Μ Ν Ο Ρ Τ Χ Υ Ζ | the Latin A B E H I K M N O P T X Y Z |
 | Greek | Γ Π Φ | the Cyrillic Г П Ф |
 
+A twin with an accent, such as "Ӛ", is a twin too. So are the raised forms of "ә", "ү" and "ӏ"
+(U+1E04B, U+1E04F and U+1E050).
+
 ## A narrow display
 At any choice, `picker.fitted_label(width)` leaves out as few whole words from the label's front as
 will make it fit. It needs no heap, works on any opened tree, and doesn't move the picker.
