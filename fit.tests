@@ -104,6 +104,12 @@ test "only an ordinary space divides words" {
   expect shown(to_width("go{gap}l", 2)) == "go{gap}l (too wide)"
 }
 
+test "a number that's written with spaces is several words, so it can be cut" {
+  texts: List<Text> = ["give 5 000 gold to Ann", "give 5 000 gold to Bob"]
+  expect at_first_prompt(texts, 15) == "…5 000 gold to B"
+  expect at_first_prompt(texts, 14) == "…000 gold to B"
+}
+
 test "a width from outside can be tested" {
   for number in -300..300 {
     expect (phrasetree.Width.of(number) is not none) == (1 <= number <= 255)
@@ -190,6 +196,13 @@ test "an emoji or a symbol doesn't hide the start of a word" {
   first: Text = each("attack 🔥north gate", "attack <north gate>", "attack go->north gate")
   expect at_first_prompt([first] + others, 8) == "attack north g (too wide)"
   expect at_first_prompt(["attack 🔥east gate"] + others, 8) == "…north g"
+}
+
+test "an emoji at the start of a phrase doesn't hide the word after it, though letters do" {
+  expect at_first_prompt(["🔥north gate north bridge", "🔥north gate north gate"], 7)
+    == "🔥north gate north g (too wide)"
+  expect at_first_prompt(["truenorth gate north bridge", "truenorth gate north gate"], 7)
+    == "…north g"
 }
 
 test "nor does one at the start of a phrase" {

@@ -103,6 +103,22 @@ test "a label doesn't cut a number short, or off from its unit" {
   expect last_label(["wait 30 seconds", "wait 2 minutes"]) == "wait 2 m"
 }
 
+test "a Roman numeral isn't a number, so a label may stop inside it" {
+  expect last_label(["go to act VIII", "go to act IX"]) == "go to act I"
+}
+
+test "look-alikes that aren't twins set a label apart" {
+  expect last_label(["\u{2764} you", "\u{2665} that"]) == "\u{2665}"
+}
+
+test "the raised form of a twin doesn't set a label apart" {
+  expect last_label(["Əla", "\u{1e04b}рине"]) == "\u{1e04b}р"
+}
+
+test "a Hindi vowel sign is an accent, and not a letter" {
+  expect last_label(["कम", "किला"]) == "किला"
+}
+
 test "a Korean vowel is a letter, and not an accent" {
   expect last_label(["안녕", "오른쪽"]) == "오"
 }

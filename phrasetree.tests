@@ -22,6 +22,17 @@ test "a list that the format can't hold is refused" {
   expect build(too_many, sip_and_puff) fails :too_many_phrases(65_536)
 }
 
+fn message_for(phrases: [Phrase]) -> Text {
+  _ = build(phrases, sip_and_puff) catch error { return "{error}" }
+  "built"
+}
+
+test "the refusal of an empty or overlong list says what's wrong" {
+  expect message_for([]) == "a tree needs at least one phrase"
+  expect message_for(List.filled(65_536, Phrase { text: "", uses: 1 }))
+    == "there are 65536 phrases, and a tree holds 65535"
+}
+
 // Sends each phrase as a player would, asking `is_later` for the side that its position is on.
 // Returns the effort that each took.
 fn send_all(

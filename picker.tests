@@ -1,3 +1,4 @@
+import codec
 import ./phrasetree { Costs, Phrase }
 
 fn packed(texts: [Text]) -> List<u8> {
@@ -46,6 +47,24 @@ test "a label says when it's a whole phrase" {
   bytes = packed(["go left", "go"])
   prompt = Picker.new(Tree.open(bytes)).prompt()
   expect prompt == :choose(Choice { label: "go", is_shortened: false, first: 0, split: 1, end: 2 })
+}
+
+test "the same label can be shortened at one choice, and a whole phrase at the next" {
+  phrases = ["gather", "go left", "go"].map(text => Phrase { text, uses: 1 })
+  bytes = phrasetree.build(phrases, Costs { earlier: 1, later: 1 }).bytes
+  var picker = Picker.new(Tree.open(bytes))
+  expect picker.prompt()
+    == :choose(Choice { label: "go", is_shortened: true, first: 0, split: 1, end: 3 })
+  expect picker.press(:later) == :moved
+  expect picker.prompt()
+    == :choose(Choice { label: "go", is_shortened: false, first: 1, split: 2, end: 3 })
+}
+
+test "the smallest tree, of one empty phrase that was never used, takes 12 bytes and can be sent" {
+  bytes = packed([""])
+  expect codec.hex(bytes) == "50540101000000001e1ba211"
+  var picker = Picker.new(Tree.open(bytes))
+  expect picker.press(:confirm) == :send(Pick { position: 0, text: "" })
 }
 
 test "it acts like a stack of prompts" (texts: List<Text>, inputs: List<Input>) {

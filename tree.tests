@@ -1,3 +1,4 @@
+import codec
 import ./phrasetree { Costs, Phrase }
 
 fn packed(texts: [Text]) -> List<u8> {
@@ -63,4 +64,24 @@ test "a right checksum doesn't excuse parts that don't fit" {
   body[at] = u8(byte)
   bytes = with_checksum(body)
   expect Tree.open(bytes) fails :malformed
+}
+
+fn message_for(bytes: [u8]) -> Text {
+  _ = Tree.open(bytes) catch error { return "{error}" }
+  "opened"
+}
+
+test "each kind of damage has its own message" {
+  bytes = packed(["go"])
+  expect codec.hex(bytes) == "505401010002000002676febaaeac1"
+  expect message_for(bytes) == "opened"
+  expect message_for(bytes + [0]) == "the phrase tree was damaged or cut short"
+
+  var other_version = copy bytes
+  other_version[2] = 2
+  expect message_for(other_version)
+    == "these bytes aren't a phrase tree, or are from another version"
+
+  with_more_text = with_checksum(concat([bytes[..bytes.size - layout.checksum_size], "x"]))
+  expect message_for(with_more_text) == "the phrase tree's parts don't fit together"
 }
