@@ -131,7 +131,7 @@ test "every character has the same letters in each of its cases and forms" {
     text = "{char}"
     for form in [unicode.lower(text), unicode.upper(text), unicode.nfd(text), unicode.nfkc(text)] {
       if form != text {
-        expect (char, base_letters(form)) == (char, base_letters(text))
+        expect (char, base_letters.of_text(form)) == (char, base_letters.of_text(text))
       }
     }
   }
@@ -193,7 +193,7 @@ test "every visible letter or digit in Unicode counts" {
   for char in chars_in(each("LC", "Lo", "Nd")) {
     // A character that's a form of others is left to the test of forms.
     if unicode.nfkd("{char}") == "{char}" and not unicode.is_default_ignorable(char) {
-      expect (char, base_letters("{char}").is_empty()) == (char, false)
+      expect (char, base_letters.of_text("{char}").is_empty()) == (char, false)
     }
   }
 }

@@ -1,12 +1,12 @@
 // Compares texts by their base letters, on a controller.
 //
-// labels.stet defines them, but needs the heap to do it. So the characters that take more than a
-// change of case are worked out when the program is built, and kept in a table.
+// base_letters.stet defines them, but needs the heap to do it. So the characters that take more
+// than a change of case are worked out when the program is built, and kept in a table.
 
 must not panic
 
 import unicode
-import ./labels
+import ./base_letters { char_of }
 
 // Whether a player could take the phrase to have these words in it, or at its end if `is_end`.
 // Words with no letters set nothing apart, so any phrase could.
@@ -121,8 +121,8 @@ fn letter_of(char: Char, index: Size) -> Char? {
 }
 
 fn usual_letter(char: Char) -> Char? {
-  if not labels.counts_as_letter(char) { return none }
-  labels.look_alike(unicode.fold_char(unicode.upper_char(char)))
+  if not base_letters.is_base_letter(char) { return none }
+  base_letters.twin_of(unicode.fold_char(unicode.upper_char(char)))
 }
 
 // Unicode numbers the syllables by their consonant, then by 21 vowels, and then by 28 endings, of
@@ -150,7 +150,7 @@ fn find_exceptions() -> List<Row> {
   for (from, to) in blocks {
     for code in from..to {
       char = Char.of(u32(code)) else continue
-      letters = labels.letters_of(char)
+      letters = base_letters.of_char(char)
       if letters.size <= 1 and letters.first() == usual_letter(char) { continue }
       if letters.is_empty() { rows.push(Row { char, letter: none }) }
       for letter in letters { rows.push(Row { char, letter }) }
@@ -174,9 +174,9 @@ spec fn Letters.remaining(self) -> [Char] {
 spec fn letters_from(code: Int, index: Int) -> [Char] {
   decreases max(3, exceptions.size) - index
 
-  if not (0 <= code < 0xd800 or 0xe000 <= code <= 0x10_ffff) { return [] }
+  char = char_of(code) else return []
   if not (0 <= index < max(3, exceptions.size)) { return [] }
-  letter = letter_of(Char(u32(code)), index) else return []
+  letter = letter_of(char, index) else return []
   [letter] + letters_from(code, index + 1)
 }
 
@@ -200,9 +200,9 @@ spec fn has_letters(codes: [Int], wanted: [Char], is_end: Bool, is_in_word: Bool
 
 spec fn starts_with_symbol(codes: [Int]) -> Bool {
   code = codes.first() else return false
-  if not (0 <= code < 0xd800 or 0xe000 <= code <= 0x10_ffff) { return false }
+  char = char_of(code) else return false
   if '0' <= code <= '9' { return codes.get(1) is some(0xfe0f | 0x20e3) }
-  is_always_symbol(Char(u32(code)))
+  is_always_symbol(char)
 }
 
 // Whether a letter that came next would be in the same word as the first of these code points.

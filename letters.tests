@@ -44,7 +44,7 @@ test "no other letter or digit in Unicode divides a word" {
   set_time_limit(120s)
   pictographs = Set.of(chars_with("Extended_Pictographic"))
   for char in chars_with(each("Letter", "Decimal_Number", "Letter_Number")) {
-    if pictographs.has(char) or labels.letters_of(char).is_empty() { continue }
+    if pictographs.has(char) or base_letters.of_char(char).is_empty() { continue }
     expect (char, seems_to_have("go{char}north gate", "north g", is_end: false)) == (char, false)
     expect (char, seems_to_have("go{char}north", "{char}north", is_end: true)) == (char, false)
   }
@@ -54,6 +54,6 @@ test "every character has the letters that labels are built with" {
   set_time_limit(120s)
   for code in 0..=0x10_ffff {
     char = Char.of(u32(code)) else continue
-    expect (char, Letters.new("{char}").list()) == (char, labels.letters_of(char))
+    expect (char, Letters.new("{char}").list()) == (char, base_letters.of_char(char))
   }
 }
