@@ -3,8 +3,8 @@
 // A player would take "g" to cover "Good game", and can't see a soft hyphen, count spaces or tell
 // one kind of apostrophe from another. So texts are compared without any of that.
 //
-// This file works base letters out by rule, which needs the heap. letters.stet gets the same
-// ones without it, and a test checks the two against each other for every character.
+// This file works base letters out by rule, which needs the heap. base_letter_table.stet gets the
+// same ones without it, and a test checks the two against each other for every character.
 
 import text_search
 import unicode

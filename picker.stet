@@ -4,7 +4,7 @@ must not panic
 
 import ./cursor { Cursor }
 import ./fit { FittedLabel, Width }
-import ./letters
+import ./words
 import ./outline { Outline }
 import ./search { Fork }
 import ./tree { Tree }
@@ -96,7 +96,7 @@ pub fn Picker.fitted_label(self, width: Width) -> FittedLabel? {
   }
 
   for position in choice.first..choice.split {
-    if letters.seems_to_have(@tree.phrase(position), fitted.text, not choice.is_shortened) {
+    if words.seems_to_have(@tree.phrase(position), fitted.text, not choice.is_shortened) {
       return whole
     }
   }
@@ -106,13 +106,13 @@ pub fn Picker.fitted_label(self, width: Width) -> FittedLabel? {
 
 // Whether it could mislead a player to show just these last words of the label. Either a phrase in
 // play doesn't start with the rest of it, or one on the earlier side could be taken to have them.
-spec fn Picker.could_mislead(self, choice: Choice, words: [u8]) -> Bool {
-  hidden = choice.label.bytes[..max(choice.label.size - words.size, 0)]
+spec fn Picker.could_mislead(self, choice: Choice, left: [u8]) -> Bool {
+  hidden = choice.label.bytes[..max(choice.label.size - left.size, 0)]
   any position in 0..@tree.size() {
     phrase = @tree.phrase(position)
     (choice.first <= position < choice.end and not phrase.starts_with(hidden))
       or (choice.first <= position < choice.split
-        and letters.could_have(phrase, words, not choice.is_shortened))
+        and words.could_have(phrase, left, not choice.is_shortened))
   }
 }
 

@@ -1,7 +1,7 @@
 // Laws about several calls. This file is only here for its proofs, and users can't import it.
 
 import ./labels
-import ./letters
+import ./words
 import ./pack
 import ./phrasetree { Choice, Costs, FittedLabel, Limit, Phrase, Route, Tree, Width }
 import ./picker { Input, Outcome, Picker, Prompt, choice_is_in_tree }
@@ -263,7 +263,7 @@ pub proof fn fitted_label_points_to_its_side(
 
   claim wanted >= choice.split
 
-  letters.true_words_are_seen(phrase, at, fitted.text, not choice.is_shortened)
+  words.true_words_are_seen(phrase, at, fitted.text, not choice.is_shortened)
 }
 
 // Whether the phrases that are still in play are those at first..end.

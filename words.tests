@@ -1,9 +1,3 @@
-test "a text's letters are read in order" {
-  expect Letters.new("").list() == []
-  expect Letters.new(" Stra\u{df}e, \u{fb01}É 1½ ").list() == "strassefie11\u{2044}2".char_list()
-  expect Letters.new("온 오").list() == "\u{110b}\u{1169}\u{11ab}\u{110b}\u{1169}".char_list()
-}
-
 fn chars_with(property: Str) -> List<Char> {
   ranges = unicode.property_ranges(property) else panic("that isn't a property")
   var chars = List<Char>()
@@ -47,13 +41,5 @@ test "no other letter or digit in Unicode divides a word" {
     if pictographs.has(char) or base_letters.of_char(char).is_empty() { continue }
     expect (char, seems_to_have("go{char}north gate", "north g", is_end: false)) == (char, false)
     expect (char, seems_to_have("go{char}north", "{char}north", is_end: true)) == (char, false)
-  }
-}
-
-test "every character has the letters that labels are built with" {
-  set_time_limit(120s)
-  for code in 0..=0x10_ffff {
-    char = Char.of(u32(code)) else continue
-    expect (char, Letters.new("{char}").list()) == (char, base_letters.of_char(char))
   }
 }
