@@ -18,24 +18,38 @@ pub fn seems_to_have(phrase: Str, words: Str, is_end: Bool) -> Bool {
   var wanted = Reader.new(words)
   if wanted.next() is none { return true }
 
-  var rest = phrase, is_in_word = false
+  var rest = phrase, previous = Kind.gap
   loop {
     invariant has_from_word_start(
       utf8_chars(rest),
       base_letters_by_table(words),
       is_end,
-      is_in_word,
-    ) == has_from_word_start(utf8_chars(phrase), base_letters_by_table(words), is_end, false)
+      previous is :letter,
+    ) == could_have(phrase, words, is_end)
     decreases rest.size
 
     here = rest
     char = rest.next_char() else return false
-    is_letter = base_letter_table.letter_of(char, 0) is not none
-    is_own_word = is_letter and is_symbol(char, rest)
-    starts_word = is_own_word or (is_letter and not is_in_word)
-    if starts_word and starts_with_letters_of(here, words, is_end) { return true }
-    is_in_word = is_letter and not is_own_word
+    kind = kind_of(char, after: rest)
+    if starts_word(previous, kind) and starts_with_letters_of(here, words, is_end) { return true }
+    previous = kind
   }
+}
+
+// A word is a run of letters, or one symbol. A digit counts as a letter, and an emoji as a symbol.
+// A gap is any character with no base letters, such as a space or a punctuation mark.
+type Kind = letter | symbol | gap
+
+fn kind_of(char: Char, after: Str) -> Kind {
+  if base_letter_table.letter_of(char, 0) is none { return :gap }
+  if is_symbol(char, after) { :symbol } else { :letter }
+}
+
+table starts_word(previous: Kind, kind: Kind) -> Bool {
+  _               | :symbol => true
+  :gap or :symbol | :letter => true
+  :letter         | :letter => false
+  _               | :gap    => false
 }
 
 // Whether a character is an emoji or a symbol, given the text that comes after it.
