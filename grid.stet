@@ -18,7 +18,7 @@ type Strip = List<[Cell; strip_height]>
 pub type Grid { strips: List<Strip> }
 
 pub fn Grid.new(rows: Size) -> Grid {
-  claim result.has_rows(rows)
+  claim result.has_room_for_rows(rows)
   claim every first: Int, end: Int { result.cell(first, end) == blank }
 
   Grid { strips: List<Strip>.filled(rows.ceil_div(strip_height), []) }
@@ -33,18 +33,18 @@ pub inline fn Grid.get(self, first: u16, end: Size) -> Cell {
 
 // Makes room in one row for the ranges that end at `last_end` or before it.
 pub fn Grid.widen(edit self, first: u16, last_end: Size) {
-  proved require @has_rows(Int(first) + 1) and first < last_end <= 65_535
-  claim @has_room(first, last_end) and @strips.size == old @strips.size
+  proved require @has_room_for_rows(Int(first) + 1) and first < last_end <= 65_535
+  claim @has_room_in_row(first, last_end) and @strips.size == old @strips.size
   claim every row: Int, end: Int { @cell(row, end) == (old self).cell(row, end) }
 
   @strips[first / strip_height].grow_to(column_of(first, last_end) + 1, [blank; strip_height])
 }
 
 pub inline fn Grid.put(edit self, first: u16, end: Size, value: Cell) {
-  proved require first < end and @has_room(first, end)
+  proved require first < end and @has_room_in_row(first, end)
   claim @strips.size == old @strips.size
   claim every last_end: Int {
-    @has_room(first, last_end) == (old self).has_room(first, last_end)
+    @has_room_in_row(first, last_end) == (old self).has_room_in_row(first, last_end)
   }
 
   claim every row: Int, other_end: Int {
@@ -66,9 +66,9 @@ pub spec fn Grid.cell(self, first: Int, end: Int) -> Int {
   column[first % strip_height]
 }
 
-pub spec fn Grid.has_rows(self, rows: Int) -> Bool { rows <= strip_height * @strips.size }
+pub spec fn Grid.has_room_for_rows(self, rows: Int) -> Bool { rows <= strip_height * @strips.size }
 
-pub spec fn Grid.has_room(self, first: u16, last_end: Int) -> Bool {
+pub spec fn Grid.has_room_in_row(self, first: u16, last_end: Int) -> Bool {
   @strips.get(first / strip_height) is some(strip)
     and last_end < first / strip_height * strip_height + strip.size
 }

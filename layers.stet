@@ -56,14 +56,18 @@ fn choices_to(forks: [Fork], position: Size) -> Int {
   choices
 }
 
-// This is more than the effort of the best tree within any limits.
-const too_much = i128(1) << 120
+// A range that can't meet its limits counts as taking this much effort, or more. The best tree
+// within any limits takes less.
+//
+// Such a range's cell is left as `grid.blank`. That has to be larger than this, since the terms
+// that are added to a cell can be negative, and a fork with a blank side must still take too much.
+const too_much = grid.blank / 2
 
-// What's known of the ranges at one depth. Those that start at one phrase stop at the first that
-// can't meet its limits, since no longer one can either.
+// What's known of the ranges at one depth. Those that start at one phrase make a row, which stops
+// at the first that can't meet its limits, since no longer one can either.
 type Layer {
   // Each range's least effort, plus the `split_term` of its first phrase.
-  efforts: Grid,
+  cells: Grid,
   // Item [first][end - first - 1] is the best split of first..end.
   splits: List<List<u16>>,
 }
@@ -102,7 +106,7 @@ fn follow_layers(
   limits: ProofOnly<List<Limit?>>,
 ) -> List<Fork> {
   spec top = Level { before, limits, depth: 0, deepest: splits.size - 1 }
-  proved require 1 <= splits.size and top.is_sound() and has_layers(splits, top, 0)
+  proved require 1 <= splits.size and top.is_sound() and are_finished_layers(splits, top, 0)
   proved require top.least_effort(0, limits.size) < too_much
   claim result == best_forks(top, 0, limits.size)
 
@@ -130,16 +134,16 @@ fn follow_layers(
   forks
 }
 
-// Only two layers' efforts are in memory at a time.
+// Only two layers' cells are in memory at a time.
 fn fill_layers(before: [Presses], limits: [Limit?], deepest: Limit) -> Splits {
   spec top = Level { before, limits, depth: 0, deepest }
   proved require top.is_sound()
-  claim result.size == deepest + 1 and has_layers(result, top, 0)
+  claim result.size == deepest + 1 and are_finished_layers(result, top, 0)
 
   var splits = Splits.filled(deepest + 1, []), below = Grid.new(0)
   for depth in reverse 0..splits.size {
     layer = fill_layer(below, before, limits, depth, deepest)
-    below = layer.efforts
+    below = layer.cells
     splits[depth] = layer.splits
   }
 
@@ -154,25 +158,25 @@ fn fill_layer(
   deepest: Limit,
 ) -> Layer {
   spec level = Level { before, limits, depth, deepest }
-  proved require level.is_sound() and (depth == deepest or has_rows(below, level.below(), 0))
-  claim has_rows(result.efforts, level, 0) and has_all_splits(result.splits, level, 0)
+  proved require level.is_sound() and (depth == deepest or is_filled_from(below, level.below(), 0))
+  claim is_filled_from(result.cells, level, 0) and are_finished_rows(result.splits, level, 0)
 
-  var efforts = Grid.new(limits.size), splits = List<List<u16>>.filled(limits.size, [])
+  var cells = Grid.new(limits.size), splits = List<List<u16>>.filled(limits.size, [])
   for first in reverse 0..limits.size {
     next_splits = if first + 1 < limits.size { splits[first + 1][..] } else { [] }
     splits[first] =
-      fill_row(edit efforts, u16(first), next_splits, below, before, limits, depth, deepest)
-    proof row_is_done(efforts, level, first, splits[first].size)
+      fill_row(edit cells, u16(first), next_splits, below, before, limits, depth, deepest)
+    proof row_is_done(cells, level, first, splits[first].size)
   }
 
-  Layer { efforts, splits }
+  Layer { cells, splits }
 }
 
 // Puts in the efforts of the ranges that start at `first`, and returns their best splits. A range
 // can only meet its limits if it still can without its first phrase, so the row stops where the
 // next one does, whose splits are `next_splits`.
 fn fill_row(
-  edit efforts: Grid,
+  edit cells: Grid,
   first: u16,
   next_splits: [u16],
   below: Grid,
@@ -182,23 +186,24 @@ fn fill_row(
   deepest: Limit,
 ) -> List<u16> {
   spec level = Level { before, limits, depth, deepest }
-  proved require level.is_sound() and (depth == deepest or has_rows(below, level.below(), 0))
-  proved require first < limits.size and efforts.has_rows(limits.size)
-  proved require has_rows(efforts, level, first + 1)
+  proved require level.is_sound() and (depth == deepest or is_filled_from(below, level.below(), 0))
+  proved require first < limits.size and cells.has_room_for_rows(limits.size)
+  proved require is_filled_from(cells, level, first + 1)
   proved require if first + 1 == limits.size {
     next_splits.size == 0
   } else {
-    are_all_splits(next_splits, level, first + 1)
+    is_finished_row(next_splits, level, first + 1)
   }
 
-  claim efforts.has_rows(limits.size) and has_cells(efforts, level, first, first + result.size)
-  claim are_all_splits(result, level, first)
+  claim cells.has_room_for_rows(limits.size)
+    and is_filled_to(cells, level, first, first + result.size)
+  claim is_finished_row(result, level, first)
 
   // A lone phrase takes no effort, and its split only starts the search of the next longer range.
   var splits: List<u16> = [first + 1], earliest = first + 1
   lone_cell = split_term(before[first])
-  efforts.widen(first, Int(first) + 1 + next_splits.size)
-  efforts.put(first, Int(first) + 1, lone_cell)
+  cells.widen(first, Int(first) + 1 + next_splits.size)
+  cells.put(first, Int(first) + 1, lone_cell)
   if is_spent(limits[first], depth) {
     proof if first + 1 < limits.size { fine_is_too_much(level, first, first + 2) }
     return splits
@@ -207,18 +212,18 @@ fn fill_row(
   (first_term, too_much_cell) = (-before[first].earlier, lone_cell + too_much)
   splits.reserve(next_splits.size)
   for at, next_split in next_splits {
-    invariant splits.size == at + 1 and has_best_splits(splits, level, first)
+    invariant splits.size == at + 1 and are_best_so_far(splits, level, first)
     invariant earliest == splits[at] and level.fines(first, first + at + 1) == 0
-    invariant efforts.has_rows(limits.size)
-      and efforts.has_room(first, first + 1 + next_splits.size)
-    invariant has_cells(efforts, level, first, first + at + 1)
+    invariant cells.has_room_for_rows(limits.size)
+      and cells.has_room_in_row(first, first + 1 + next_splits.size)
+    invariant is_filled_to(cells, level, first, first + at + 1)
 
     end = Int(first) + at + 2
     if is_spent(limits[end - 1], depth) { return splits }
 
     proof knuths_rule(level, first, end - 1, first, end)
     proof knuths_rule(level, first, end, first + 1, end)
-    sides = if depth == deepest { efforts } else { below }
+    sides = if depth == deepest { cells } else { below }
     latest = if at == 0 { earliest } else { next_split }
     (split, sum) = cheapest_split(sides, first, end, earliest, latest)
     proof side_sum_is_right(sides, level, first, split, end)
@@ -227,7 +232,7 @@ fn fill_row(
     // The two sides have brought the terms for the split, and for this cell's own first phrase.
     cell = sum + first_term + before[end].later
     if cell >= too_much_cell { return splits }
-    efforts.put(first, end, cell)
+    cells.put(first, end, cell)
     splits.push(split)
     earliest = split
   }

@@ -31,21 +31,23 @@ spec fn Level.cell(self, first: Int, end: Int) -> Int {
 
 // The grid has the ranges that start after `first`, and those from there up to `last_end`. It's
 // blank for the rest.
-spec fn has_cells(efforts: Grid, level: Level, first: Int, last_end: Int) -> Bool {
+spec fn is_filled_to(cells: Grid, level: Level, first: Int, last_end: Int) -> Bool {
   every row: Int, end: Int {
     if 0 <= row < end <= level.limits.size {
       is_done = row > first or (row == first and end <= last_end)
-      efforts.cell(row, end) == if is_done { level.cell(row, end) } else { grid.blank }
+      cells.cell(row, end) == if is_done { level.cell(row, end) } else { grid.blank }
     }
   }
 }
 
 // It has just the ranges that start at `from` or after it.
-spec fn has_rows(efforts: Grid, level: Level, from: Int) -> Bool {
-  has_cells(efforts, level, from, level.limits.size)
+spec fn is_filled_from(cells: Grid, level: Level, from: Int) -> Bool {
+  is_filled_to(cells, level, from, level.limits.size)
 }
 
-spec fn has_best_splits(splits: [u16], level: Level, first: Int) -> Bool {
+// These are the best splits of the shortest ranges that start at `first`. There may be more to
+// come.
+spec fn are_best_so_far(splits: [u16], level: Level, first: Int) -> Bool {
   every at in 0..splits.size { splits[at] == level.best_split(first, first + at + 1) }
 }
 
@@ -57,19 +59,20 @@ spec fn is_longest(size: Int, level: Level, first: Int) -> Bool {
         and level.least_effort(first, first + size + 1) >= too_much))
 }
 
-spec fn are_all_splits(splits: [u16], level: Level, first: Int) -> Bool {
-  has_best_splits(splits, level, first) and is_longest(splits.size, level, first)
+// It has the best split of every range that starts at `first` and can meet its limits.
+spec fn is_finished_row(splits: [u16], level: Level, first: Int) -> Bool {
+  are_best_so_far(splits, level, first) and is_longest(splits.size, level, first)
 }
 
-spec fn has_all_splits(rows: [List<u16>], level: Level, from: Int) -> Bool {
+spec fn are_finished_rows(rows: [List<u16>], level: Level, from: Int) -> Bool {
   rows.size == level.limits.size and every first in 0..rows.size {
-    if first >= from { are_all_splits(rows[first], level, first) }
+    if first >= from { is_finished_row(rows[first], level, first) }
   }
 }
 
-spec fn has_layers(splits: [List<List<u16>>], top: Level, from: Int) -> Bool {
+spec fn are_finished_layers(splits: [List<List<u16>>], top: Level, from: Int) -> Bool {
   every depth in 0..splits.size {
-    if depth >= from { has_all_splits(splits[depth], top.at(depth), 0) }
+    if depth >= from { are_finished_rows(splits[depth], top.at(depth), 0) }
   }
 }
 
@@ -99,10 +102,10 @@ proof fn is_left_out(size: Int, level: Level, first: Int, end: Int) {
 }
 
 // The cells that are still blank in a row are those of the ranges that take too much.
-proof fn row_is_done(efforts: Grid, level: Level, first: Int, size: Int) {
+proof fn row_is_done(cells: Grid, level: Level, first: Int, size: Int) {
   require level.is_sound(), 0 <= first
-  require is_longest(size, level, first), has_cells(efforts, level, first, first + size)
-  claim has_rows(efforts, level, first)
+  require is_longest(size, level, first), is_filled_to(cells, level, first, first + size)
+  claim is_filled_from(cells, level, first)
 
   prove every end in first + size + 1..=level.limits.size {
     level.least_effort(first, end) >= too_much
@@ -113,7 +116,7 @@ proof fn row_is_done(efforts: Grid, level: Level, first: Int, size: Int) {
 
 proof fn split_is_kept(splits: [u16], level: Level, first: Int, end: Int) {
   require level.is_sound(), 0 <= first < end <= level.limits.size
-  require has_best_splits(splits, level, first), is_longest(splits.size, level, first)
+  require are_best_so_far(splits, level, first), is_longest(splits.size, level, first)
   require level.least_effort(first, end) < too_much
   claim end - first <= splits.size and splits[end - first - 1] == level.best_split(first, end)
 
