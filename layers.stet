@@ -66,7 +66,7 @@ const too_much = grid.blank / 2
 // What's known of the ranges at one depth. Those that start at one phrase make a row, which stops
 // at the first that can't meet its limits, since no longer one can either.
 type Layer {
-  // Each range's least effort, plus the `split_term` of its first phrase.
+  // Each range's least effort, as `cell_of` stores it.
   cells: Grid,
   // Item [first][end - first - 1] is the best split of first..end.
   splits: List<List<u16>>,
@@ -142,7 +142,7 @@ fn fill_layers(before: [Presses], limits: [Limit?], deepest: Limit) -> Splits {
 
   var splits = Splits.filled(deepest + 1, []), below = Grid.new(0)
   for depth in reverse 0..splits.size {
-    layer = fill_layer(below, before, limits, depth, deepest)
+    layer = fill_layer(LayerInput { before, limits, depth, deepest, below })
     below = layer.cells
     splits[depth] = layer.splits
   }
@@ -150,106 +150,115 @@ fn fill_layers(before: [Presses], limits: [Limit?], deepest: Limit) -> Splits {
   splits
 }
 
-fn fill_layer(
-  below: Grid,
+// What one layer is worked out from. The deepest has no use for `below`.
+type LayerInput {
   before: [Presses],
   limits: [Limit?],
   depth: Size,
   deepest: Limit,
-) -> Layer {
-  spec level = Level { before, limits, depth, deepest }
-  proved require level.is_sound() and (depth == deepest or is_filled_from(below, level.below(), 0))
+  below: read Grid,
+}
+
+fn fill_layer(input: LayerInput) -> Layer {
+  spec level = input.level()
+  proved require input.is_ready()
   claim is_filled_from(result.cells, level, 0) and are_finished_rows(result.splits, level, 0)
 
-  var cells = Grid.new(limits.size), splits = List<List<u16>>.filled(limits.size, [])
-  for first in reverse 0..limits.size {
-    next_splits = if first + 1 < limits.size { splits[first + 1][..] } else { [] }
-    splits[first] =
-      fill_row(edit cells, u16(first), next_splits, below, before, limits, depth, deepest)
+  size = input.limits.size
+  var cells = Grid.new(size), splits = List<List<u16>>.filled(size, [])
+  for first in reverse 0..size {
+    next_splits = if input.can_fork(first) { splits[first + 1][..] } else { [] }
+    splits[first] = fill_row(edit cells, u16(first), next_splits, input)
     proof row_is_done(cells, level, first, splits[first].size)
   }
 
   Layer { cells, splits }
 }
 
-// Puts in the efforts of the ranges that start at `first`, and returns their best splits. A range
-// can only meet its limits if it still can without its first phrase, so the row stops where the
-// next one does, whose splits are `next_splits`.
-fn fill_row(
-  edit cells: Grid,
-  first: u16,
-  next_splits: [u16],
-  below: Grid,
-  before: [Presses],
-  limits: [Limit?],
-  depth: Size,
-  deepest: Limit,
-) -> List<u16> {
-  spec level = Level { before, limits, depth, deepest }
-  proved require level.is_sound() and (depth == deepest or is_filled_from(below, level.below(), 0))
-  proved require first < limits.size and cells.has_room_for_rows(limits.size)
+// Whether this phrase and the next can both take one more choice.
+fn LayerInput.can_fork(self, first: Size) -> Bool {
+  first + 1 < @limits.size
+    and not is_spent(@limits[first], @depth)
+    and not is_spent(@limits[first + 1], @depth)
+}
+
+// Whether one more choice would break this limit.
+fn is_spent(limit: Limit?, depth: Int) -> Bool { limit is some(most) and most <= depth }
+
+// Puts in the cells of the ranges that start at `first`, and returns their best splits. A range can
+// only meet its limits if it still can without its first phrase, so the row goes no further than
+// the next one, whose splits are `next_splits`. There are none if `first` can't start a fork.
+fn fill_row(edit cells: Grid, first: u16, next_splits: [u16], input: LayerInput) -> List<u16> {
+  spec level = input.level()
+  proved require input.is_ready() and first < level.limits.size
+  proved require cells.has_room_for_rows(level.limits.size)
   proved require is_filled_from(cells, level, first + 1)
-  proved require if first + 1 == limits.size {
-    next_splits.size == 0
-  } else {
+  proved require if input.can_fork(first) {
     is_finished_row(next_splits, level, first + 1)
+  } else {
+    next_splits.size == 0
   }
 
-  claim cells.has_room_for_rows(limits.size)
-    and is_filled_to(cells, level, first, first + result.size)
+  claim cells.has_room_for_rows(level.limits.size)
+  claim is_filled_to(cells, level, first, first + result.size)
   claim is_finished_row(result, level, first)
+
+  before_first = input.before[first]
 
   // A lone phrase takes no effort, and its split only starts the search of the next longer range.
   var splits: List<u16> = [first + 1], earliest = first + 1
-  lone_cell = split_term(before[first])
-  cells.widen(first, Int(first) + 1 + next_splits.size)
-  cells.put(first, Int(first) + 1, lone_cell)
-  if is_spent(limits[first], depth) {
-    proof if first + 1 < limits.size { fine_is_too_much(level, first, first + 2) }
-    return splits
-  }
-
-  (first_term, too_much_cell) = (-before[first].earlier, lone_cell + too_much)
   splits.reserve(next_splits.size)
+  cells.widen(first, Int(first) + 1 + next_splits.size)
+  cells.put(first, Int(first) + 1, cell_of(0, before_first))
+
   for at, next_split in next_splits {
     invariant splits.size == at + 1 and are_best_so_far(splits, level, first)
-    invariant earliest == splits[at] and level.fines(first, first + at + 1) == 0
-    invariant cells.has_room_for_rows(limits.size)
+    invariant earliest == splits[at] and level.least_effort(first, first + at + 1) < too_much
+    invariant cells.has_room_for_rows(level.limits.size)
       and cells.has_room_in_row(first, first + 1 + next_splits.size)
     invariant is_filled_to(cells, level, first, first + at + 1)
 
+    // The best split is between those of the range without its last phrase, and without its first.
     end = Int(first) + at + 2
-    if is_spent(limits[end - 1], depth) { return splits }
-
+    latest = if at == 0 { earliest } else { next_split }  // Two phrases have only one split.
     proof knuths_rule(level, first, end - 1, first, end)
     proof knuths_rule(level, first, end, first + 1, end)
-    sides = if depth == deepest { cells } else { below }
-    latest = if at == 0 { earliest } else { next_split }
+    proof row_has_no_fines(level, first, end, first + 1 + next_splits.size)
+
+    sides = if input.depth == input.deepest { cells } else { input.below }
     (split, sum) = cheapest_split(sides, first, end, earliest, latest)
     proof side_sum_is_right(sides, level, first, split, end)
     proof side_sum_is_right(sides, level, first, level.best_split(first, end), end)
 
-    // The two sides have brought the terms for the split, and for this cell's own first phrase.
-    cell = sum + first_term + before[end].later
-    if cell >= too_much_cell { return splits }
+    cell = fork_cell(sum, before_first, input.before[end])
+    if cell >= cell_of(too_much, before_first) { break }
     cells.put(first, end, cell)
     splits.push(split)
     earliest = split
   }
 
-  proof if first + splits.size < limits.size {
+  proof if first + splits.size < level.limits.size {
     longer_is_harder(level, first, first + 1, first + splits.size + 1, first + splits.size + 1)
+    if not input.can_fork(first) { fine_is_too_much(level, first, first + 2) }
   }
 
   splits
 }
 
-// A fork's presses are a sum of separate terms for its `first`, `split` and `end`. This one is kept
-// with the later side's effort, so that trying a split takes just one addition.
-fn split_term(before: Presses) -> i128 { before.earlier - before.later }
+// A cell holds a range's effort plus the `split_term` at its first phrase. When that range is tried
+// as a fork's later side, it then brings the only term that depends on the split. So trying a split
+// takes just one addition, of its two sides' cells.
+inline fn cell_of(effort: i128, before_first: Presses) -> i128 { effort + split_term(before_first) }
 
-// Whether one more choice would break this limit.
-fn is_spent(limit: Limit?, depth: Int) -> Bool { limit is some(most) and most <= depth }
+// A fork's cell, from the sum of its sides' cells. The earlier side has brought the `split_term`
+// that this cell needs, so only the terms for the fork's `first` and `end` are missing.
+inline fn fork_cell(sum: i128, before_first: Presses, before_end: Presses) -> i128 {
+  sum - before_first.earlier + before_end.later
+}
+
+// A fork's own presses cost this at its `split`, less `earlier` at its `first`, plus `later` at its
+// `end`.
+fn split_term(before: Presses) -> i128 { before.earlier - before.later }
 
 // Returns the first split in earliest..=latest whose sides have the least sum, and that sum.
 inline fn cheapest_split(

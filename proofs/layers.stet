@@ -12,6 +12,14 @@ spec fn Level.is_sound(self) -> Bool {
     and 0 <= @depth <= @deepest
 }
 
+spec fn LayerInput.level(self) -> Level {
+  Level { before: @before, limits: @limits, depth: @depth, deepest: @deepest }
+}
+
+spec fn LayerInput.is_ready(self) -> Bool {
+  @level().is_sound() and (@depth == @deepest or is_filled_from(@below, @level().below(), 0))
+}
+
 spec fn are_within(limits: [Limit?], deepest: Int) -> Bool {
   every limit in limits {
     if limit is some(most) { most <= deepest }
@@ -51,9 +59,10 @@ spec fn are_best_so_far(splits: [u16], level: Level, first: Int) -> Bool {
   every at in 0..splits.size { splits[at] == level.best_split(first, first + at + 1) }
 }
 
-// Either there's no longer range from `first` than one of this size, or it takes too much effort.
+// The range of this size is the longest from `first` that doesn't take too much effort.
 spec fn is_longest(size: Int, level: Level, first: Int) -> Bool {
   size >= 1
+    and level.least_effort(first, first + size) < too_much
     and (first + size == level.limits.size
       or (first + size < level.limits.size
         and level.least_effort(first, first + size + 1) >= too_much))
@@ -158,6 +167,22 @@ proof fn fine_is_too_much(level: Level, first: Int, end: Int) {
 
   fines_are_for_spent(level, first, end)
   sides_are_easier(level, first, level.best_split(first, end), end)
+}
+
+// If a range's first two phrases have a choice to spare, and the rest are in a range of the next
+// row that meets its limits, they all do.
+proof fn row_has_no_fines(level: Level, first: Int, end: Int, next_end: Int) {
+  require level.is_sound(), 0 <= first, first + 2 <= end <= next_end <= level.limits.size
+  require not is_spent(level.limits[first], level.depth)
+  require not is_spent(level.limits[first + 1], level.depth)
+  require level.least_effort(first + 1, next_end) < too_much
+  claim level.fines(first, end) == 0
+
+  fines_are_for_spent(level, first, end)
+  if first + 3 <= next_end {
+    fines_are_for_spent(level, first + 1, next_end)
+    sides_are_easier(level, first + 1, level.best_split(first + 1, next_end), next_end)
+  }
 }
 
 // The cells of a split's sides give its effort, unless that's too much.
