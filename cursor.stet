@@ -5,8 +5,8 @@
 
 must not panic
 
-import ./search { Fork }
 import ./shape { Node, Shape, Side }
+import ./types { Fork }
 
 pub type Cursor { pub readonly shape: Shape, pub readonly node: Node }
   claim @shape.has(@node) and leads_to(@shape, @shape.root(), @node)

@@ -5,7 +5,7 @@
 
 import unicode
 import ./base_letters { base_letters_by_rule }
-import ./search { Fork }
+import ./types { Fork }
 
 // Whether a player could take the phrase to begin with the label.
 pub spec fn seems_to_start_with(phrase: [u8], label: [u8]) -> Bool {

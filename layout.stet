@@ -21,9 +21,9 @@ pub const header_size = 7
 pub const checksum_size = 4
 
 // Any size fits in this many bits, and one 64-bit load reads such a field wherever it starts.
-pub type Width = Int where 0 <= it <= 57
+pub type BitWidth = Int where 0 <= it <= 57
 
-pub data Header { size: u16, end_width: Width, label_width: Width }
+pub data Header { size: u16, end_width: BitWidth, label_width: BitWidth }
 
 // Returns none if a width is impossible.
 pub fn Header.read(bytes: [u8]) -> Header? {
@@ -31,8 +31,8 @@ pub fn Header.read(bytes: [u8]) -> Header? {
 
   Header {
     size: bytes.load_le16(3),
-    end_width: try Width.of(bytes[5]),
-    label_width: try Width.of(bytes[6]),
+    end_width: try BitWidth.of(bytes[5]),
+    label_width: try BitWidth.of(bytes[6]),
   }
 }
 
@@ -54,7 +54,7 @@ pub fn Header.text_end_at(self, position: u16) -> Size {
 pub fn Header.label_size_at(self, position: u16) -> Size { @text_end_at(position) + @end_width }
 
 // Returns none if the field isn't all there.
-pub fn read_field(bytes: [u8], at: Size, width: Width) -> Int? {
+pub fn read_field(bytes: [u8], at: Size, width: BitWidth) -> Int? {
   claim (result is not none) == (at + width <= 8 * bytes.size)
   claim if result is some(number) { number == low_bits.number_at(bytes, at, width) }
 

@@ -1,8 +1,6 @@
 // What the spec means by an order-keeping tree, and by its effort. Only claims use this file.
 
-import ./picker { Input }
-import ./room { Limit }
-import ./search { Costs, Fork }
+import ./types { Costs, Fork, Input, Limit }
 
 // Any tree of earlier-or-later choices. Its phrases are numbered from its earlier side to its later
 // one, so it can't put them out of order.

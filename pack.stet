@@ -5,11 +5,11 @@ part proofs/fields, proofs/fork_bits
 import crc
 import cursor/low_bits { bit_at, number_at }
 import ./labels
-import ./layout { Header, Width }
+import ./layout { BitWidth, Header }
 import ./outline { Outline }
-import ./search { Fork, max_phrases }
 import ./shape
 import ./tree { Tree }
+import ./types { Fork, max_phrases }
 
 pub fn pack(texts: [Str], forks: [Fork]) -> List<u8> {
   spec plan = Outline.from_forks(forks)
@@ -153,7 +153,7 @@ fn write_entry(
 }
 
 // Stores a number at bit `at`, where nothing has been written yet.
-fn write_field(edit bytes: [u8], at: Size, width: Width, value: Size) {
+fn write_field(edit bytes: [u8], at: Size, width: BitWidth, value: Size) {
   proved require at + width <= 8 * bytes.size and value < 1 << width and is_blank_from(bytes, at)
   claim number_at(bytes, at, width) == value
   claim agree_before(old bytes, bytes, at) and is_blank_from(bytes, at + width)
@@ -167,7 +167,7 @@ fn write_field(edit bytes: [u8], at: Size, width: Width, value: Size) {
   proof bits_make_number(bytes, at, width, value, 0)
 }
 
-fn bit_of(value: Size, bit: Width) -> Bit { u8((value >> bit) & 1) }
+fn bit_of(value: Size, bit: BitWidth) -> Bit { u8((value >> bit) & 1) }
 
 type Bit = u8 where it <= 1
 

@@ -3,22 +3,23 @@
 pub module
 
 import ./fit
+import ./limit_check
 import ./outline
 import ./pack
 import ./picker
-import ./room
 import ./route
 import ./search
 import ./tree
+import ./types
 
-pub type Effort = search.Effort
-pub type Costs = search.Costs
-pub type Limit = room.Limit
-pub type UnmetLimit = room.UnmetLimit
+pub type Effort = types.Effort
+pub type Costs = types.Costs
+pub type Limit = types.Limit
+pub type UnmetLimit = limit_check.UnmetLimit
 pub type Tree = tree.Tree
 pub type OpenError = tree.OpenError
 pub type Picker = picker.Picker
-pub type Input = picker.Input
+pub type Input = types.Input
 pub type Prompt = picker.Prompt
 pub type Choice = picker.Choice
 pub type Width = fit.Width
@@ -27,7 +28,7 @@ pub type Pick = picker.Pick
 pub type Outcome = picker.Outcome
 pub type Route = route.Route
 
-pub const max_phrases = search.max_phrases
+pub const max_phrases = types.max_phrases
 
 pub data Phrase { text: Text, uses: u32, limit: Limit? = none }
 
@@ -93,7 +94,7 @@ pub fn build(phrases: [Phrase], costs: Costs, list_limit: Limit? = none) -> Pack
   if phrases.size > max_phrases { fail :too_many_phrases(phrases.size) }
 
   limits = phrases.map(phrase => smaller(phrase.limit, list_limit))
-  if room.first_unmet(limits) is some(unmet) { fail :unmet_limit(unmet) }
+  if limit_check.first_unmet(limits) is some(unmet) { fail :unmet_limit(unmet) }
 
   counts = phrases.map(phrase => phrase.uses)
   forks = search.best_tree_within(limits, counts, costs)

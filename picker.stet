@@ -4,12 +4,10 @@ must not panic
 
 import ./cursor { Cursor }
 import ./fit { FittedLabel, Width }
-import ./words
 import ./outline { Outline }
-import ./search { Fork }
 import ./tree { Tree }
-
-pub type Input = earlier | later | back | confirm
+import ./types { Fork, Input }
+import ./words
 
 pub type Prompt = choose(Choice) | confirm(Pick)
 

@@ -1,10 +1,10 @@
 // Laws about several calls. This file is only here for its proofs, and users can't import it.
 
 import ./labels
-import ./words
 import ./pack
-import ./phrasetree { Choice, Costs, FittedLabel, Limit, Phrase, Route, Tree, Width }
-import ./picker { Input, Outcome, Picker, Prompt, choice_is_in_tree }
+import ./phrasetree { Choice, Costs, FittedLabel, Input, Limit, Phrase, Route, Tree, Width }
+import ./picker { Outcome, Picker, Prompt, choice_is_in_tree }
+import ./words
 
 // The whole picker is restored, and not just its prompt, so this holds for any number of steps
 // back.

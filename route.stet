@@ -2,9 +2,9 @@
 
 must not panic
 
-import ./picker { Input }
 import ./shape { Node, Shape }
 import ./tree { Tree }
+import ./types { Input }
 
 // It works out one press at a time, so it has a fixed size however deep the tree is.
 pub type Route { shape: Shape, node: Node, position: Size }

@@ -15,20 +15,9 @@
 part layers, proofs/knuth, proofs/table, proofs/least_effort, proofs/layers
 
 import ./grid { Grid }
+import ./limit_check
 import ./outline { Outline }
-import ./room { Limit }
-
-// What one use of a switch costs, in any unit, such as milliseconds. Only the ratio matters.
-pub type Effort = Int where 1 <= it <= 65_535
-
-// The costs of the switch that chooses the earlier phrases, and of the one that chooses the later.
-pub data Costs { earlier: Effort, later: Effort }
-
-// A choice between the phrases at first..split and those at split..end.
-pub data Fork { first: Size, split: Size, end: Size }
-
-// The packed format counts phrases in 16 bits.
-pub const max_phrases = 65_535
+import ./types { Costs, Fork, Limit, max_phrases }
 
 // The table is filled several columns at a time, so that a row is fetched from memory once for them
 // all. How many only affects the speed.

@@ -1,6 +1,6 @@
 import random
 import ./models
-import ./room
+import ./types { Effort }
 
 fn score_of(counts: [u32], costs: Costs, band_size: BandSize = 3) -> models.Score {
   forks = best_tree(counts, costs, band_size)
@@ -95,7 +95,7 @@ fn depths_of(forks: [Fork]) -> List<Int> {
 fn expect_best_within(limits: [Limit?], counts: [u32], costs: Costs) {
   plain_limits = limits.map(limit => limit.map(most => Int(most)))
   best = models.best_of_all_trees_within(plain_limits, counts, costs.earlier, costs.later)
-  expect (best is none) == (room.first_unmet(limits) is not none)
+  expect (best is none) == (limit_check.first_unmet(limits) is not none)
   depths = best else return
   expect depths_of(best_tree_within(limits, counts, costs)) == depths
   expect depths_of(search_layers(limits, counts, costs)) == depths

@@ -1,6 +1,6 @@
 // Why some tree meets the limits just when their blocks fit in the row.
 
-part of room
+part of limit_check
 
 // That's the block for a limit of 32.
 const smallest_block = 1 << 18

@@ -10,7 +10,7 @@ spec fn agree_before(a: [u8], b: [u8], end: Int) -> Bool {
   every at in 0..end { bit_at(a, at) == bit_at(b, at) }
 }
 
-proof fn bits_make_number(bytes: [u8], at: Size, width: Width, value: Size, skipped: Width) {
+proof fn bits_make_number(bytes: [u8], at: Size, width: BitWidth, value: Size, skipped: BitWidth) {
   require value < 1 << width, skipped <= width
   require every done in at..at + width { bit_at(bytes, done) == bit_of(value, done - at) }
   claim number_at(bytes, at + skipped, width - skipped) == value >> skipped

@@ -265,8 +265,8 @@ proof fn best_meets_limits(top: Level, counts: [u32], costs: Costs) {
   claim top.least_effort(0, counts.size) < too_much
   claim best.is_best_within(top.limits, counts, costs)
 
-  shallow = room.shallow_tree(top.limits)
-  room.shallow_tree_meets(top.limits)
+  shallow = limit_check.shallow_tree(top.limits)
+  limit_check.shallow_tree_meets(top.limits)
   shallow_is_light(shallow, counts, costs)
   tie_breaker_is_small(shallow, costs)
   weight_has_two_parts(shallow, top.before, counts, costs, 0)

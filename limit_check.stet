@@ -8,11 +8,7 @@
 part proofs/blocks
 
 import ./outline { Outline, can_be_met, takes_at_least }
-import ./search { max_phrases }
-
-// The most choices from the first prompt to a phrase's confirmation. As a byte, it takes no extra
-// memory in a `Phrase`.
-pub type Limit = u8 where it <= 32
+import ./types { Limit, max_phrases }
 
 // The phrase at `position` is the earliest whose limit can't be met together with those before it,
 // even if the phrases after it had none. The least limit that could be is `needs`.
