@@ -1,60 +1,11 @@
-// Finds the best tree of those that meet some limits.
+// Finds the best tree of those that meet some limits, when the best of all trees doesn't.
 //
-// A range's best tree now depends on how many choices lead to it. So there's a layer of the table
+// A range's best tree then depends on how many choices lead to it. So there's a layer of the table
 // for each such depth, which is worked out from the one below it. Knuth's rule holds within each
 // layer. At the depth of the largest limit, only phrases with no limit can have another choice, and
 // it doesn't matter how deep they are. So that layer is the last, and is its own layer below.
 
 part of search
-
-// Returns the forks in the same order as `best_tree`.
-pub fn best_tree_within(limits: [Limit?], counts: [u32], costs: Costs) -> List<Fork> {
-  require 1 <= counts.size <= max_phrases, limits.size == counts.size
-  proved require outline.can_be_met(limits)
-  claim Outline.from_forks(result).has_forks(result, 0)
-  claim Outline.from_forks(result).is_best_within(limits, counts, costs)
-  claim never panics
-  claim terminates
-
-  // Layers take far more time and memory, so they're only for limits that make a difference.
-  forks = best_tree(counts, costs)
-  if meets_limits(forks, limits) { forks } else { search_layers(limits, counts, costs) }
-}
-
-fn meets_limits(forks: [Fork], limits: [Limit?]) -> Bool {
-  spec tree = Outline.from_forks(forks)
-  proved require tree.has_forks(forks, 0) and tree.size() == limits.size
-  claim result == tree.meets(limits)
-
-  for position, limit in limits {
-    if limit is some(most) and choices_to(forks, position) > most { return false }
-  }
-
-  true
-}
-
-fn choices_to(forks: [Fork], position: Size) -> Int {
-  spec tree = Outline.from_forks(forks)
-  proved require tree.has_forks(forks, 0)
-  claim result == tree.choices_to(position)
-
-  var left = forks, choices = 0
-  spec var first = 0
-  while left.first() is some(fork) {
-    invariant Outline.from_forks(left).has_forks(left, first)
-      and 0 <= choices <= forks.size - left.size
-    invariant choices + Outline.from_forks(left).choices_to(position - first)
-      == tree.choices_to(position)
-    decreases left.size
-
-    earlier_size = fork.split - fork.first
-    left = if position < fork.split { left[1..earlier_size] } else { left[earlier_size..] }
-    spec first = if position < fork.split { first } else { fork.split }
-    choices += 1
-  }
-
-  choices
-}
 
 // A range that can't meet its limits counts as taking this much effort, or more. The best tree
 // within any limits takes less.

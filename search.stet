@@ -1,4 +1,8 @@
-// Finds the order-keeping tree that takes the least effort, by dynamic programming.
+// Finds the order-keeping tree that meets the limits for the least effort, by dynamic programming.
+//
+// `build` enters at `best_tree_within`. That first finds the best tree with no limits, by the
+// search in this file. Only if that tree breaks a limit does it run the slower search in
+// layers.stet.
 //
 // The best tree for a range of phrases joins the best trees for the two sides of some split. Trying
 // every split of every range takes cubic time, and two facts make it quadratic.
@@ -19,16 +23,63 @@ import ./limit_check
 import ./outline { Outline }
 import ./types { Costs, Fork, Limit, max_phrases }
 
+// Returns the forks of the best tree that meets the limits. Each is followed by those on its
+// earlier side, and then by those on its later side.
+pub fn best_tree_within(limits: [Limit?], counts: [u32], costs: Costs) -> List<Fork> {
+  require 1 <= counts.size <= max_phrases, limits.size == counts.size
+  proved require outline.can_be_met(limits)
+  claim Outline.from_forks(result).has_forks(result, 0)
+  claim Outline.from_forks(result).is_best_within(limits, counts, costs)
+  claim never panics
+  claim terminates
+
+  // Layers take far more time and memory, so they're only for limits that make a difference.
+  forks = best_tree(counts, costs)
+  if meets_limits(forks, limits) { forks } else { search_layers(limits, counts, costs) }
+}
+
+fn meets_limits(forks: [Fork], limits: [Limit?]) -> Bool {
+  spec tree = Outline.from_forks(forks)
+  proved require tree.has_forks(forks, 0) and tree.size() == limits.size
+  claim result == tree.meets(limits)
+
+  for position, limit in limits {
+    if limit is some(most) and choices_to(forks, position) > most { return false }
+  }
+
+  true
+}
+
+fn choices_to(forks: [Fork], position: Size) -> Int {
+  spec tree = Outline.from_forks(forks)
+  proved require tree.has_forks(forks, 0)
+  claim result == tree.choices_to(position)
+
+  var left = forks, choices = 0
+  spec var first = 0
+  while left.first() is some(fork) {
+    invariant Outline.from_forks(left).has_forks(left, first)
+      and 0 <= choices <= forks.size - left.size
+    invariant choices + Outline.from_forks(left).choices_to(position - first)
+      == tree.choices_to(position)
+    decreases left.size
+
+    earlier_size = fork.split - fork.first
+    left = if position < fork.split { left[1..earlier_size] } else { left[earlier_size..] }
+    spec first = if position < fork.split { first } else { fork.split }
+    choices += 1
+  }
+
+  choices
+}
+
 // The table is filled several columns at a time, so that a row is fetched from memory once for them
 // all. How many only affects the speed.
 type BandSize = Int where 1 <= it <= 64
 
-// Returns the forks of the best tree. Each is followed by those on its earlier side, and then by
-// those on its later side.
-pub fn best_tree(counts: [u32], costs: Costs, band_size: BandSize = 64) -> List<Fork> {
+// Returns the forks of the best tree with no limits, in the same order as `best_tree_within`.
+fn best_tree(counts: [u32], costs: Costs, band_size: BandSize = 64) -> List<Fork> {
   require 1 <= counts.size <= max_phrases
-  claim result.size == counts.size - 1
-  claim every fork in result { fork.first < fork.split < fork.end <= counts.size }
   claim Outline.from_forks(result).has_forks(result, 0)
   claim Outline.from_forks(result).is_best(counts, costs)
   claim never panics
@@ -37,7 +88,6 @@ pub fn best_tree(counts: [u32], costs: Costs, band_size: BandSize = 64) -> List<
   before = running_presses(counts, costs)
   forks = follow_splits(fill_rows(before, band_size), proof_only(before))
   proof forks_match_outline(unlimited(before), 0, counts.size)
-  proof outline.forks_are_in_range(Outline.from_forks(forks), forks, 0)
   prove every other: Outline {
     if other.size() == counts.size {
       best_outline(unlimited(before), 0, counts.size).is_as_good_as(other, counts, costs)
