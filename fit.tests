@@ -1,8 +1,7 @@
 import codec
 import random
 import ./phrasetree { Costs, Phrase }
-import ./picker { Choice, Pick, Picker }
-import ./tree { Tree }
+import ./picker { Pick, Picker }
 
 fn packed(texts: [Text]) -> List<u8> {
   phrases = texts.map(text => Phrase { text, uses: 1 })

@@ -21,7 +21,7 @@ pub type OpenError = tree.OpenError
 pub type Picker = picker.Picker
 pub type Input = types.Input
 pub type Prompt = picker.Prompt
-pub type Choice = picker.Choice
+pub type Choice = types.Choice
 pub type Width = fit.Width
 pub type FittedLabel = fit.FittedLabel
 pub type Pick = picker.Pick

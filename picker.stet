@@ -6,21 +6,9 @@ import ./cursor { Cursor }
 import ./fit { FittedLabel, Width }
 import ./outline { Outline }
 import ./tree { Tree }
-import ./types { Fork, Input }
-import ./words
+import ./types { Choice, Fork, Input }
 
 pub type Prompt = choose(Choice) | confirm(Pick)
-
-// Asks whether the player wants one of the phrases at first..split, or one of those at split..end.
-pub data Choice {
-  // The later side starts at the first of these phrases that begins with the label, or, if the
-  // label isn't shortened, at the one that equals it.
-  label: Str,
-  is_shortened: Bool,
-  first: Size,
-  split: Size,
-  end: Size,
-}
 
 // A phrase, and its position in the list.
 pub data Pick { position: Size, text: Str }
@@ -70,48 +58,21 @@ pub fn Picker.fitted_label(self, width: Width) -> FittedLabel? {
   claim if @prompt() is :choose(choice) and result is some(fitted) {
     fit.is_end_of(fitted, choice.label, width)
       and (if choice.label.char_count() <= width { fitted.text == choice.label })
-      and (if fitted.has_words_left_out { not @could_mislead(choice, fitted.text) })
+      and (if fitted.has_words_left_out { not fit.could_mislead(choice, @tree, fitted.text) })
   }
 
   // Nothing else keeps a label from being fitted.
   claim if @prompt() is :choose(choice) and result is some(fitted) {
     fitted == fit.to_width(choice.label, width)
       or (fitted.text == choice.label
-        and @could_mislead(choice, fit.to_width(choice.label, width).text))
+        and fit.could_mislead(choice, @tree, fit.to_width(choice.label, width).text))
   }
 
   claim never allocates
   claim terminates
 
   :choose(choice) = @prompt() else return none
-  fitted = fit.to_width(choice.label, width)
-  if not fitted.has_words_left_out { return fitted }
-
-  whole = FittedLabel { text: choice.label, has_words_left_out: false, is_too_wide: true }
-  hidden = choice.label.bytes[..choice.label.size - fitted.text.size]
-  for position in choice.first..choice.end {
-    if not @tree.phrase(position).starts_with(hidden) { return whole }
-  }
-
-  for position in choice.first..choice.split {
-    if words.seems_to_have(@tree.phrase(position), fitted.text, not choice.is_shortened) {
-      return whole
-    }
-  }
-
-  fitted
-}
-
-// Whether it could mislead a player to show just these last words of the label. Either a phrase in
-// play doesn't start with the rest of it, or one on the earlier side could be taken to have them.
-spec fn Picker.could_mislead(self, choice: Choice, left: [u8]) -> Bool {
-  hidden = choice.label.bytes[..max(choice.label.size - left.size, 0)]
-  any position in 0..@tree.size() {
-    phrase = @tree.phrase(position)
-    (choice.first <= position < choice.end and not phrase.starts_with(hidden))
-      or (choice.first <= position < choice.split
-        and words.could_have(phrase, left, not choice.is_shortened))
-  }
+  fit.label_of(choice, @tree, width)
 }
 
 // An input that means nothing at this prompt is ignored, so one breath too many does no harm. After

@@ -16,5 +16,16 @@ pub const max_phrases = 65_535
 // memory in a `Phrase`.
 pub type Limit = u8 where it <= 32
 
+// Asks whether the player wants one of the phrases at first..split, or one of those at split..end.
+pub data Choice {
+  // The later side starts at the first of these phrases that begins with the label, or, if the
+  // label isn't shortened, at the one that equals it.
+  label: Str,
+  is_shortened: Bool,
+  first: Size,
+  split: Size,
+  end: Size,
+}
+
 // What a player can do at a prompt.
 pub type Input = earlier | later | back | confirm
