@@ -1,12 +1,8 @@
 import codec
 import random
-import ./phrasetree { Costs, Phrase }
+import ./helpers { packed }
+import ./phrasetree
 import ./picker { Pick, Picker }
-
-fn packed(texts: [Text]) -> List<u8> {
-  phrases = texts.map(text => Phrase { text, uses: 1 })
-  phrasetree.build(phrases, Costs { earlier: 1, later: 1 }).bytes
-}
 
 fn sightings() -> List<u8> {
   packed([
@@ -159,9 +155,7 @@ test "they have to start with exactly the text that would go, spaces and all" {
 
 // Fits the label that divides the last phrase from all the others.
 fn before_last(texts: [Text], width: Width) -> Text {
-  var phrases = texts.map(text => Phrase { text, uses: 0 })
-  phrases[texts.size - 1].uses = 1
-  bytes = phrasetree.build(phrases, Costs { earlier: 1, later: 1 }).bytes
+  bytes = packed(texts, counts: List.filled(texts.size - 1, u32(0)) + [1])
   shown(Picker.new(Tree.open(bytes)).fitted_label(width))
 }
 

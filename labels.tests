@@ -1,4 +1,5 @@
 import random
+import ./helpers { chars_with }
 
 // The label that divides the last of the texts from all the others.
 fn last_label(texts: [Str]) -> Text {
@@ -137,18 +138,8 @@ test "every character has the same letters in each of its cases and forms" {
   }
 }
 
-fn chars_in(category: Str) -> List<Char> {
-  ranges = unicode.category_ranges(category) else panic("that isn't a category")
-  var chars = List<Char>()
-  for range in ranges.chunks(2) {
-    for code in range[0]..=range[1] { chars.push(Char(u32(code))) }
-  }
-
-  chars
-}
-
 test "no space or punctuation mark in Unicode is enough to set a label apart" {
-  for mark in chars_in(each("Z", "P", "Sk")) {
+  for mark in chars_with(each("Z", "P", "Sk")) {
     expect last_label(["regroup", "re{mark}load"]) == "re{mark}l"
     expect last_label(["re{mark}lax", "reload"]) == "relo"
   }
@@ -190,7 +181,7 @@ test "a twin gets the label that its letter would, after any phrase of the alpha
 
 test "every visible letter or digit in Unicode counts" {
   set_time_limit(120s)
-  for char in chars_in(each("LC", "Lo", "Nd")) {
+  for char in chars_with(each("LC", "Lo", "Nd")) {
     // A character that's a form of others is left to the test of forms.
     if unicode.nfkd("{char}") == "{char}" and not unicode.is_default_ignorable(char) {
       expect (char, base_letters.of_text("{char}").is_empty()) == (char, false)

@@ -1,13 +1,8 @@
 import codec
-import ./phrasetree { Costs, Phrase }
-
-fn packed(texts: [Text]) -> List<u8> {
-  phrases = texts.map(text => Phrase { text, uses: if text == "go" { 9 } else { 0 } })
-  phrasetree.build(phrases, Costs { earlier: 1, later: 2 }).bytes
-}
+import ./helpers { hard_later, packed }
 
 test "a player picks a phrase, after a wrong turn" {
-  bytes = packed(["go", "heal", "help"])
+  bytes = packed(["go", "heal", "help"], hard_later, counts: [9, 0, 0])
   var picker = Picker.new(Tree.open(bytes))
   start = Prompt.choose(Choice { label: "h", is_shortened: true, first: 0, split: 1, end: 3 })
   expect picker.prompt() == start
@@ -50,8 +45,7 @@ test "a label says when it's a whole phrase" {
 }
 
 test "the same label can be shortened at one choice, and a whole phrase at the next" {
-  phrases = ["gather", "go left", "go"].map(text => Phrase { text, uses: 1 })
-  bytes = phrasetree.build(phrases, Costs { earlier: 1, later: 1 }).bytes
+  bytes = packed(["gather", "go left", "go"])
   var picker = Picker.new(Tree.open(bytes))
   expect picker.prompt()
     == :choose(Choice { label: "go", is_shortened: true, first: 0, split: 1, end: 3 })
@@ -61,14 +55,15 @@ test "the same label can be shortened at one choice, and a whole phrase at the n
 }
 
 test "the smallest tree, of one empty phrase that was never used, takes 12 bytes and can be sent" {
-  bytes = packed([""])
+  bytes = packed([""], counts: [0])
   expect codec.hex(bytes) == "50540101000000001e1ba211"
   var picker = Picker.new(Tree.open(bytes))
   expect picker.press(:confirm) == :send(Pick { position: 0, text: "" })
 }
 
-test "it acts like a stack of prompts" (texts: List<Text>, inputs: List<Input>) {
-  bytes = packed(texts + ["go"])
+test "it acts like a stack of prompts" (others: List<Text>, inputs: List<Input>) {
+  texts = others + ["go"]
+  bytes = packed(texts, hard_later, texts.map(text => u32(if text == "go" { 9 } else { 0 })))
   var picker = Picker.new(Tree.open(bytes)), history = List<Prompt>()
   start = picker.prompt()
   for input in inputs {

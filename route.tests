@@ -1,9 +1,6 @@
-import ./phrasetree { Costs, Phrase }
+import ./helpers { packed }
 import ./picker { Pick, Picker }
-
-fn packed(counts: [u32], costs: Costs) -> List<u8> {
-  phrasetree.build(counts.map(uses => Phrase { text: "", uses }), costs).bytes
-}
+import ./types { Costs }
 
 fn expect_routes_arrive(bytes: [u8]) {
   tree = Tree.open(bytes)
@@ -15,7 +12,7 @@ fn expect_routes_arrive(bytes: [u8]) {
 }
 
 test "the routes, worked by hand" {
-  bytes = packed([10, 2, 0], Costs { earlier: 1, later: 3 })
+  bytes = packed(["", "", ""], Costs { earlier: 1, later: 3 }, counts: [10, 2, 0])
   tree = Tree.open(bytes)
   expect Route.new(tree, 0).list() == [:earlier]
   expect Route.new(tree, 1).list() == [:later, :earlier]
@@ -23,17 +20,17 @@ test "the routes, worked by hand" {
 }
 
 test "a lone phrase has an empty route" {
-  bytes = packed([7], Costs { earlier: 1, later: 3 })
+  bytes = packed([""], Costs { earlier: 1, later: 3 }, counts: [7])
   expect Route.new(Tree.open(bytes), 0).list() == []
 }
 
 test "pressing a route leads to its phrase" (first: u32, rest: List<u32>, costs: Costs) {
-  expect_routes_arrive(packed([first] + rest, costs))
+  expect_routes_arrive(packed(List.filled(1 + rest.size, ""), costs, counts: [first] + rest))
 }
 
 test "a route can be as long as the list" {
   (earlier, later, deepest) = each((1, 65_535, 0), (65_535, 1, 149))
-  bytes = packed(List.filled(150, u32(1)), Costs { earlier, later })
+  bytes = packed(List.filled(150, ""), Costs { earlier, later })
   expect Route.new(Tree.open(bytes), deepest).count() == 149
   expect_routes_arrive(bytes)
 }

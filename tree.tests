@@ -1,12 +1,7 @@
 import codec
-import ./phrasetree { Costs, Phrase }
+import ./helpers { hard_later, packed }
 
-fn packed(texts: [Text]) -> List<u8> {
-  phrases = texts.map(text => Phrase { text, uses: 1 })
-  phrasetree.build(phrases, Costs { earlier: 1, later: 2 }).bytes
-}
-
-fn sample() -> List<u8> { packed(["go", "héal", "help"]) }
+fn sample() -> List<u8> { packed(["go", "héal", "help"], hard_later) }
 
 fn with_checksum(body: [u8]) -> List<u8> {
   var bytes = copy body
@@ -17,7 +12,7 @@ fn with_checksum(body: [u8]) -> List<u8> {
 test "the phrases read back in their order" (first: Text, rest: List<Text>) {
   var texts: List<Text> = [first]
   texts.extend(rest)
-  bytes = packed(texts)
+  bytes = packed(texts, hard_later)
   tree = Tree.open(bytes)
   expect tree.size() == texts.size
   for position, text in texts { expect tree.phrase(position) == text }

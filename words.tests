@@ -1,12 +1,4 @@
-fn chars_with(property: Str) -> List<Char> {
-  ranges = unicode.property_ranges(property) else panic("that isn't a property")
-  var chars = List<Char>()
-  for range in ranges.chunks(2) {
-    for code in range[0]..=range[1] { chars.push(Char(u32(code))) }
-  }
-
-  chars
-}
+import ./helpers { chars_with }
 
 // Though no spaces are around it, a word starts both at it and after it.
 fn expect_own_word(symbol: Str) {
