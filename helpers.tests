@@ -1,9 +1,12 @@
 // What the tests of several modules share.
 
 import unicode
-import ./phrasetree { Costs, Phrase }
+import ./phrasetree { Costs, Limit, Phrase }
 
 pub const hard_later = Costs { earlier: 1, later: 2 }
+
+// In a list of up to seven phrases, such limits often change the best tree and can still be met.
+pub type SmallLimit = Limit where 2 <= it <= 5
 
 // Packs the texts as a tree. Unless there are counts, each is used once.
 pub fn packed(

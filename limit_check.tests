@@ -17,18 +17,17 @@ test "it refuses just what no tree meets, for every short list of small limits" 
       if digit == 4 { none } else { Limit(digit) }
     })
 
-    expect refusal(limits)
-      == models.refusal_of_all_trees(limits.map(limit => limit.map(most => Int(most))))
+    expect refusal(limits) == models.refusal_of_all_trees(limits)
   }
 }
 
-type SmallLimit = u8 where 1 <= it <= 6
+// These include 1, which only the first or last phrase can meet, so that many lists are refused.
+type RiskyLimit = Limit where 1 <= it <= 6
 
-test "it refuses just what no tree meets" (first: Limit?, rest: List<SmallLimit?>) {
+test "it refuses just what no tree meets" (first: Limit?, rest: List<RiskyLimit?>) {
   var limits: List<Limit?> = [first]
-  for limit in rest.first_items(7) { limits.push(limit.map(most => Limit(most))) }
-  expect refusal(limits)
-    == models.refusal_of_all_trees(limits.map(limit => limit.map(most => Int(most))))
+  for limit in rest.first_items(7) { limits.push(limit) }
+  expect refusal(limits) == models.refusal_of_all_trees(limits)
 }
 
 test "a phrase can need more than any limit" {

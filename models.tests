@@ -1,5 +1,7 @@
 // Slow and obvious answers, written from the spec. They call nothing in the package.
 
+import ./types { Limit }
+
 // Trees are compared by their weighted effort, and then by the effort of reaching each phrase once.
 pub type Score = (i128, i128)
 
@@ -55,8 +57,11 @@ pub fn best_of_all_splits(counts: [u32], earlier: Int, later: Int) -> Score {
   best[0][counts.size]
 }
 
+// Of the limits that a phrase has, the one that holds.
+pub fn tightest(limits: [Limit?]) -> Limit? { limits.filter_map(limit => limit).min() }
+
 // Whether a tree that takes depths[i] choices to reach phrase i meets the first `count` limits.
-fn meets(depths: [Int], limits: [Int?], count: Int) -> Bool {
+fn meets(depths: [Int], limits: [Limit?], count: Int) -> Bool {
   for at in 0..count {
     if limits[at] is some(most) and depths[at] > most { return false }
   }
@@ -66,7 +71,7 @@ fn meets(depths: [Int], limits: [Int?], count: Int) -> Bool {
 
 // The earliest phrase whose limit no tree meets together with those before it, and the fewest
 // choices that it takes in a tree that meets those.
-pub fn refusal_of_all_trees(limits: [Int?]) -> (Int, Int)? {
+pub fn refusal_of_all_trees(limits: [Limit?]) -> (Int, Int)? {
   trees = all_trees(limits.size, 1, 1)
   for position in 0..limits.size {
     if trees.any(depths => meets(depths, limits, position + 1)) { continue }
@@ -80,7 +85,7 @@ pub fn refusal_of_all_trees(limits: [Int?]) -> (Int, Int)? {
 // Of all the trees that meet the limits, the best one's choices to reach each phrase. Trees are
 // listed with their earliest splits first, so that's how the last ties are broken.
 pub fn best_of_all_trees_within(
-  limits: [Int?],
+  limits: [Limit?],
   counts: [u32],
   earlier: Int,
   later: Int,

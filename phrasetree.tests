@@ -1,4 +1,5 @@
 import random
+import ./helpers { SmallLimit }
 import ./models
 
 const sip_and_puff = Costs { earlier: 1, later: 3 }
@@ -212,23 +213,16 @@ test "a limit from outside can be tested" {
   for number in -300..300 { expect (Limit.of(number) is not none) == (0 <= number <= 32) }
 }
 
-type SmallLimit = u8 where 2 <= it <= 5
-
 test "the routes are those of the best tree within both kinds of limit, or it's refused" (
   first: Phrase,
   rest: List<(u32, SmallLimit?)>,
-  small_list_limit: SmallLimit?,
+  list_limit: SmallLimit?,
   costs: Costs,
 ) {
-  list_limit = small_list_limit.map(most => Limit(most))
   var phrases: List<Phrase> = [first]
-  for (uses, limit) in rest.first_items(6) {
-    phrases.push(Phrase { text: "", uses, limit: limit.map(most => Limit(most)) })
-  }
+  for (uses, limit) in rest.first_items(6) { phrases.push(Phrase { text: "", uses, limit }) }
 
-  limits = phrases.map(
-    phrase => [phrase.limit, list_limit].filter_map(limit => limit.map(most => Int(most))).min()
-  )
+  limits = phrases.map(phrase => models.tightest([phrase.limit, list_limit]))
   counts = phrases.map(phrase => phrase.uses)
   expect refusal(phrases, list_limit) == models.refusal_of_all_trees(limits)
   depths = models.best_of_all_trees_within(limits, counts, costs.earlier, costs.later) else return

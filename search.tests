@@ -1,4 +1,5 @@
 import random
+import ./helpers { SmallLimit }
 import ./models
 import ./types { Effort }
 
@@ -93,15 +94,12 @@ fn depths_of(forks: [Fork]) -> List<Int> {
 }
 
 fn expect_best_within(limits: [Limit?], counts: [u32], costs: Costs) {
-  plain_limits = limits.map(limit => limit.map(most => Int(most)))
-  best = models.best_of_all_trees_within(plain_limits, counts, costs.earlier, costs.later)
+  best = models.best_of_all_trees_within(limits, counts, costs.earlier, costs.later)
   expect (best is none) == (limit_check.first_unmet(limits) is not none)
   depths = best else return
   expect depths_of(best_tree_within(limits, counts, costs)) == depths
   expect depths_of(search_layers(limits, counts, costs)) == depths
 }
-
-type SmallLimit = u8 where 2 <= it <= 5
 
 test "no other tree that meets the limits is better" (
   first: (u32, Limit?),
@@ -111,7 +109,7 @@ test "no other tree that meets the limits is better" (
   var counts: List<u32> = [first.0], limits: List<Limit?> = [first.1]
   for (count, limit) in rest.first_items(6) {
     counts.push(count)
-    limits.push(limit.map(most => Limit(most)))
+    limits.push(limit)
   }
 
   expect_best_within(limits, counts, costs)
