@@ -1,6 +1,6 @@
-import random
 import ./helpers { SmallLimit }
 import ./models
+import ./test/support/usage { Usage }
 import ./types { Effort }
 
 fn score_of(counts: [u32], costs: Costs, band_size: BandSize = 3) -> models.Score {
@@ -66,23 +66,10 @@ test "skipping splits and ranges loses nothing" (
     == models.best_of_all_splits(counts, costs.earlier, costs.later)
 }
 
-type Usage = even | mostly_unused | lopsided | rising | falling | largest
-
 test "skipping loses nothing in a list that spans many bands" {
   usage = each(Usage.all)
   (earlier, later) = each((2, 5), (3, 1), (1, 65_535), (65_535, 65_534))
-  var rng = random.new(earlier), counts = List<u32>()
-  for at in 0..70 {
-    counts.push(match usage {
-      :even => u32(rng.below(100))
-      :mostly_unused => if rng.below(10) == 0 { 1 } else { 0 }
-      :lopsided => u32(1 << rng.below(32))
-      :rising => u32(1 << (at / 3))
-      :falling => u32(1 << (30 - at / 3))
-      :largest => u32.max_value()
-    })
-  }
-
+  counts = usage.counts(70, seed: earlier)
   costs = Costs { earlier, later }
   expect score_of(counts, costs) == models.best_of_all_splits(counts, earlier, later)
   expect best_tree(counts, costs) == best_tree(counts, costs, band_size: 3)

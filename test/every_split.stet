@@ -2,27 +2,7 @@
 // bands. It's a script because a cubic search needs an optimized build.
 
 import phrasetree { Costs, Phrase, Picker, Tree }
-import random
-
-type Usage = even | zipf | mostly_unused | lopsided | rising | falling | band_edges | first_is_huge
-
-fn counts_of(usage: Usage, size: Size) -> List<u32> {
-  var rng = random.new(size), counts = List<u32>()
-  for at in 0..size {
-    counts.push(u32(match usage {
-      :even => rng.below(100)
-      :zipf => 100_000 / (1 + rng.below(size))
-      :mostly_unused => if rng.below(30) == 0 { 1 } else { 0 }
-      :lopsided => 1 << rng.below(32)
-      :rising => 1 << (32 * at / size)
-      :falling => 1 << (31 - 32 * at / size)
-      :band_edges => if at % 64 is 0 | 63 { rng.below(1 << 32) } else { rng.below(3) }
-      :first_is_huge => if at == 0 { 4_000_000_000 } else { rng.below(100) }
-    }))
-  }
-
-  counts
-}
+import ./support/usage { Usage }
 
 // A range's weighted effort, its effort to reach each phrase once, and its split. That's the order
 // in which ties are broken.
@@ -71,14 +51,14 @@ fn main() {
   for size in [63, 64, 65, 66, 127, 128, 129, 200, 600] {
     for usage in Usage.all {
       for (earlier, later) in [(1, 1), (2, 5), (3, 1), (1, 65_535), (65_535, 1)] {
-        if not is_best_tree(counts_of(usage, size), Costs { earlier, later }) {
+        if not is_best_tree(usage.counts(size, seed: size), Costs { earlier, later }) {
           panic("{size} {usage} counts got another tree, at costs of {earlier} and {later}")
         }
       }
     }
   }
 
-  if not is_best_tree(counts_of(:zipf, 2000), Costs { earlier: 2, later: 5 }) {
+  if not is_best_tree(Usage.zipf.counts(2000, seed: 2000), Costs { earlier: 2, later: 5 }) {
     panic("2,000 typical counts got another tree")
   }
 }

@@ -3,6 +3,7 @@
 
 import phrasetree { Costs, Limit, Phrase, Picker, Tree }
 import random
+import ./support/usage { Usage }
 
 // A range's weighted effort, its effort to reach each phrase once, and its split. That's the order
 // in which ties are broken. It's none if the range can't meet its limits.
@@ -86,20 +87,11 @@ fn compare(phrases: [Phrase], costs: Costs) -> Bool {
   true
 }
 
-type Usage = even | mostly_unused | lopsided | falling | largest
 type Limits = few_tight | few_loose | all_tight | all_loose | all_mixed | too_tight
 
 fn phrases_of(usage: Usage, limits: Limits, size: Size, seed: Int) -> List<Phrase> {
   var rng = random.new(seed), phrases = List<Phrase>()
-  for at in 0..size {
-    uses = match usage {
-      :even => rng.below(100)
-      :mostly_unused => if rng.below(10) == 0 { 1 } else { 0 }
-      :lopsided => 1 << rng.below(32)
-      :falling => 1 << (31 - 32 * at / size)
-      :largest => Int(u32.max_value())
-    }
-
+  for uses in usage.counts(size, seed: rng.below(1 << 32)) {
     is_among_few = rng.below(size) < 4
     limit: Limit? = match limits {
       :few_tight => if is_among_few { Limit(2 + rng.below(4)) } else { none }
@@ -110,7 +102,7 @@ fn phrases_of(usage: Usage, limits: Limits, size: Size, seed: Int) -> List<Phras
       :too_tight => if rng.below(3) == 0 { none } else { Limit(3 + rng.below(6)) }
     }
 
-    phrases.push(Phrase { text: "", uses: u32(uses), limit })
+    phrases.push(Phrase { text: "", uses, limit })
   }
 
   phrases
@@ -129,7 +121,7 @@ fn main() {
     }
   }
 
-  if built < 300 or refused < 30 {
+  if built < 720 or refused < 72 {
     panic("too few of one kind: {built} built, {refused} refused")
   }
 }
