@@ -262,8 +262,8 @@ writer is the best one, or has helpful labels. The bytes don't record the limits
 Beside the proofs, test/real_lists.stet builds lists of up to 65,535 phrases or 17 MB of text, visits
 every prompt by its label, fits that label, backs up to it, and sends every phrase.
 test/full_size_within.stet presses every route of 3,000 phrases with limits, and times a refusal of
-65,535. test/build_time.stet holds two of the slowest builds of 3,000 phrases to 10 seconds and
-1 GB, and slow/build_times.stet, which is run by hand, does so for 72 mixes. That limit isn't proved,
+65,535. test/two_hard_builds.stet holds two of the slowest builds of 3,000 phrases to 10 seconds and
+1 GB, and slow/all_hard_mixes.stet, which is run by hand, does so for 72 mixes. That limit isn't proved,
 and otherwise time and memory are only measured.
 
 ## What's checked at run time

@@ -1,8 +1,10 @@
-// Times 3,000 phrases whose limits need every layer of the search. slow/build_times.stet has more.
+// Times 3,000 phrases whose limits need every layer of the search. slow/all_hard_mixes.stet has
+// more.
 
 import crc
 import phrasetree { Costs, Input, Phrase, Route, Tree }
 import unix { Process }
+import ./support/budget
 
 fn heavy_ends() -> List<Phrase> {
   var phrases = List.filled_by(3000, at => Phrase { text: "p{at}", uses: 0 })
@@ -18,7 +20,7 @@ fn cpu_time() -> Duration {
   Duration.from_ms((user + system) / 1000)
 }
 
-// The checksum is that of the bytes from before the search was made faster.
+// The checksum pins the packed bytes, so that a faster search has to give the same tree.
 fn check(later: phrasetree.Effort, total_effort: i128, checksum: u32) {
   started = cpu_time()
   packed = phrasetree.build(heavy_ends(), Costs { earlier: 1, later })
@@ -32,13 +34,11 @@ fn check(later: phrasetree.Effort, total_effort: i128, checksum: u32) {
     panic("the routes are {routes}")
   }
 
-  if took >= 10s { panic("at costs of 1 and {later}, the build took {took}") }
+  if took >= budget.max_time { panic("at costs of 1 and {later}, the build took {took}") }
 }
 
 fn main() {
   check(later: 3, total_effort: 600, checksum: 104_973_813)
   check(later: 65_535, total_effort: 6_553_800, checksum: 112_165_783)
-
-  :ok(_, _, peak_bytes) = Process.resource_usage() else panic("the peak memory can't be read")
-  if peak_bytes >= 1_000_000_000 { panic("a build took {peak_bytes} bytes") }
+  _ = budget.check_peak_memory()
 }

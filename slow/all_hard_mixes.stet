@@ -1,11 +1,11 @@
 // Checks that 3,000 phrases build within 10 seconds and 1 GB, for each mix of counts, limits and
 // costs that makes the search work hardest. It takes minutes, so run it by hand on an idle machine:
 //
-//   stet build slow/build_times.stet -o tmp/build_times && tmp/build_times
+//   stet build slow/all_hard_mixes.stet -o tmp/all_hard_mixes && tmp/all_hard_mixes
 
 import phrasetree { Costs, Limit, Phrase }
 import random
-import unix { Process }
+import ../test/support/budget
 
 const size = 3000
 
@@ -52,13 +52,11 @@ fn main() {
         _ = phrasetree.build(phrases_of(usage, limits), Costs { earlier, later })
         took = Clock.monotonic() - started
         Console.print("{took.ms()} ms for {usage}, {limits}, and costs of {earlier} and {later}")
-        if took >= 10s { too_slow += 1 }
+        if took >= budget.max_time { too_slow += 1 }
       }
     }
   }
 
-  :ok(_, _, peak_bytes) = Process.resource_usage() else panic("the peak memory can't be read")
-  Console.print("{peak_bytes / 1_000_000} MB at most")
-  if too_slow > 0 { panic("{too_slow} builds took 10 seconds or more") }
-  if peak_bytes >= 1_000_000_000 { panic("a build took 1 GB or more") }
+  Console.print("{budget.check_peak_memory() / 1_000_000} MB at most")
+  if too_slow > 0 { panic("{too_slow} builds took {budget.max_time} or more") }
 }
