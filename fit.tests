@@ -1,17 +1,8 @@
 import codec
-import random
+import ./fit_model { random_texts, slowly_fitted }
 import ./helpers { packed }
 import ./phrasetree
 import ./picker { Pick, Picker }
-
-fn sightings() -> List<u8> {
-  packed([
-    "enemy spotted at the north bridge",
-    "enemy spotted at the north gate",
-    "enemy spotted at the west bridge",
-    "enemy spotted at the west gate",
-  ])
-}
 
 // Shows all three parts of a fitted label. Only the mark at its front is drawn.
 fn shown(fitted: FittedLabel?) -> Text {
@@ -25,6 +16,31 @@ fn at_first_prompt(texts: [Text], width: Width) -> Text {
   shown(Picker.new(Tree.open(bytes)).fitted_label(width))
 }
 
+// Fits the label that divides the last phrase from all the others.
+fn before_last(texts: [Text], width: Width) -> Text {
+  bytes = packed(texts, counts: List.filled(texts.size - 1, u32(0)) + [1])
+  shown(Picker.new(Tree.open(bytes)).fitted_label(width))
+}
+
+// Gives the first prompt's label, and then that label at a width of 2.
+fn labels_in(hex: Str) -> (Text, Text) {
+  bytes = codec.from_hex(hex) else panic("that isn't hex")
+  player = Picker.new(Tree.open(bytes))
+  :choose(choice) = player.prompt() else panic("there's no choice")
+  (choice.label, shown(player.fitted_label(2)))
+}
+
+fn sightings() -> List<u8> {
+  packed([
+    "enemy spotted at the north bridge",
+    "enemy spotted at the north gate",
+    "enemy spotted at the west bridge",
+    "enemy spotted at the west gate",
+  ])
+}
+
+// Leaving out words.
+
 test "a label that fits is given as it is" {
   bytes = sightings()
   expect Picker.new(Tree.open(bytes)).fitted_label(each(22, 255))
@@ -37,25 +53,6 @@ test "as few words are left out as will make it fit, and the prompt keeps its ow
   expect shown(player.fitted_label(each(21, 16))) == "…spotted at the w"
   expect shown(player.fitted_label(15)) == "…at the w"
   expect player.prompt() is :choose(Choice { label: "enemy spotted at the w", .. })
-}
-
-test "the fitted label follows the picker, forward and back" {
-  bytes = sightings()
-  var player = Picker.new(Tree.open(bytes))
-  expect player.press(:earlier) == :moved
-  expect shown(player.fitted_label(16)) == "…at the north g"
-  expect shown(player.fitted_label(1)) == "…g"
-  expect player.press(:back) == :moved
-  expect shown(player.fitted_label(16)) == "…spotted at the w"
-}
-
-test "a confirmation has no label to fit, and sends the whole phrase" {
-  bytes = sightings()
-  var player = Picker.new(Tree.open(bytes))
-  for _ in 0..2 { expect player.press(:later) == :moved }
-  expect player.fitted_label(each(1, 16, 255)) is none
-  expect player.press(:confirm)
-    == :send(Pick { position: 3, text: "enemy spotted at the west gate" })
 }
 
 test "a whole phrase can lose words, and still isn't shortened at its end" {
@@ -78,6 +75,17 @@ test "a width counts code points" {
   expect shown(to_width("👍🏽", 2)) == "👍🏽"
 }
 
+test "a width from outside can be tested" {
+  for number in -300..300 {
+    expect (phrasetree.Width.of(number) is not none) == (1 <= number <= 255)
+  }
+}
+
+test "only an ordinary space divides words" {
+  gap = each("\t", "\n", "\u{a0}", "\u{3000}", "-")
+  expect shown(to_width("go{gap}l", 2)) == "go{gap}l (too wide)"
+}
+
 test "spaces go with the words that are left out" {
   texts: List<Text> = ["go  to  base", "go  to  camp"]
   expect at_first_prompt(texts, 9) == "go  to  c"
@@ -94,24 +102,54 @@ test "spaces at either end of a label aren't words" {
   expect shown(to_width("", 1)) == ""
 }
 
-test "only an ordinary space divides words" {
-  gap = each("\t", "\n", "\u{a0}", "\u{3000}", "-")
-  expect shown(to_width("go{gap}l", 2)) == "go{gap}l (too wide)"
-}
-
 test "a number that's written with spaces is several words, so it can be cut" {
   texts: List<Text> = ["give 5 000 gold to Ann", "give 5 000 gold to Bob"]
   expect at_first_prompt(texts, 15) == "…5 000 gold to B"
   expect at_first_prompt(texts, 14) == "…000 gold to B"
 }
 
-test "a width from outside can be tested" {
-  for number in -300..300 {
-    expect (phrasetree.Width.of(number) is not none) == (1 <= number <= 255)
-  }
+// Fitting as the picker moves.
+
+test "the fitted label follows the picker, forward and back" {
+  bytes = sightings()
+  var player = Picker.new(Tree.open(bytes))
+  expect player.press(:earlier) == :moved
+  expect shown(player.fitted_label(16)) == "…at the north g"
+  expect shown(player.fitted_label(1)) == "…g"
+  expect player.press(:back) == :moved
+  expect shown(player.fitted_label(16)) == "…spotted at the w"
 }
 
-test "a label stays whole if a phrase on the later side doesn't start with the words that would go" {
+test "a confirmation has no label to fit, and sends the whole phrase" {
+  bytes = sightings()
+  var player = Picker.new(Tree.open(bytes))
+  for _ in 0..2 { expect player.press(:later) == :moved }
+  expect player.fitted_label(each(1, 16, 255)) is none
+  expect player.press(:confirm)
+    == :send(Pick { position: 3, text: "enemy spotted at the west gate" })
+}
+
+// Labels that stay whole because of `hides_a_difference`.
+
+test "a label stays whole if a phrase on the earlier side doesn't start with its first words" {
+  texts: List<Text> = [
+    "ally spotted at the west gate",
+    "enemy spotted at the north bridge",
+    "enemy spotted at the north gate",
+    "enemy spotted at the south gate",
+  ]
+  expect at_first_prompt(texts, 16) == "enemy spotted at the north g (too wide)"
+
+  no_shared_start: List<Text> = [
+    "🔥north gate is burning",
+    "reinforcements north bridge",
+    "reinforcements north gate",
+    "retreat",
+  ]
+  expect at_first_prompt(no_shared_start, 16) == "reinforcements north g (too wide)"
+}
+
+test "a label stays whole if a phrase on the later side doesn't start with its first words" {
   bytes = packed([
     "defend the north bridge",
     "defend the north camp",
@@ -124,17 +162,7 @@ test "a label stays whole if a phrase on the later side doesn't start with the w
   expect shown(player.fitted_label(16)) == "…the north c"
 }
 
-test "it stays whole if a phrase on the earlier side doesn't start with them" {
-  texts: List<Text> = [
-    "ally spotted at the west gate",
-    "enemy spotted at the north bridge",
-    "enemy spotted at the north gate",
-    "enemy spotted at the south gate",
-  ]
-  expect at_first_prompt(texts, 16) == "enemy spotted at the north g (too wide)"
-}
-
-test "it stays whole if the words that they all start with aren't enough to make it fit" {
+test "a label stays whole if it can't fit by losing just the words that all phrases start with" {
   texts: List<Text> = [
     "go to the north bridge",
     "go to the north camp",
@@ -145,7 +173,7 @@ test "it stays whole if the words that they all start with aren't enough to make
   expect at_first_prompt(texts, 13) == "go to the north w (too wide)"
 }
 
-test "they have to start with exactly the text that would go, spaces and all" {
+test "every phrase in play has to start with exactly the text that would go, spaces and all" {
   expect at_first_prompt(["go north a", "go north b", "go north c", "gold"], 7)
     == "go north c (too wide)"
   expect at_first_prompt(["go to base", "Go to camp"], 4) == "Go to c (too wide)"
@@ -153,11 +181,7 @@ test "they have to start with exactly the text that would go, spaces and all" {
   expect at_first_prompt(["go", "go left"], 1) == "go l (too wide)"
 }
 
-// Fits the label that divides the last phrase from all the others.
-fn before_last(texts: [Text], width: Width) -> Text {
-  bytes = packed(texts, counts: List.filled(texts.size - 1, u32(0)) + [1])
-  shown(Picker.new(Tree.open(bytes)).fitted_label(width))
-}
+// Labels that stay whole because of `points_to_earlier_side`.
 
 test "a label stays whole if what's left would point to the earlier side" {
   texts: List<Text> = [
@@ -172,7 +196,7 @@ test "a label stays whole if what's left would point to the earlier side" {
     == "north g (too wide)"
 }
 
-test "it stays whole for any phrase that looks as if it has what's left" {
+test "a label stays whole if an earlier phrase only looks as if it has what's left" {
   other = each(
     "ally: North Gate",
     "ally n\u{f3}rth  gate",
@@ -182,6 +206,13 @@ test "it stays whole for any phrase that looks as if it has what's left" {
   )
   expect before_last(["enemy {other}", "enemy north bridge", "enemy north gate"], 7)
     == "enemy north g (too wide)"
+}
+
+test "what's left of a label is found whichever mark a phrase has between its words" {
+  marks = ["", " ", "-", "\u{30fb}", "~", "\u{301c}", "\u{ff5e}"]
+  (theirs, own) = (each(marks), each(marks))
+  texts: List<Text> = ["go far north{theirs}gate", "go north{own}bridge", "go north{own}gate"]
+  expect before_last(texts, 7) == "go north{own}g (too wide)"
 }
 
 test "an emoji or a symbol doesn't hide the start of a word" {
@@ -198,28 +229,8 @@ test "an emoji at the start of a phrase doesn't hide the word after it, though l
     == "…north g"
 }
 
-test "nor does one at the start of a phrase" {
-  texts: List<Text> = [
-    "🔥north gate is burning",
-    "reinforcements north bridge",
-    "reinforcements north gate",
-    "retreat",
-  ]
-  expect at_first_prompt(texts, 16) == "reinforcements north g (too wide)"
-}
-
-test "other phrases that only have a part of what's left don't keep it whole" {
-  other = each("attack", "ally north bridge", "ally north", "ally truenorth gate", "gate")
-  expect before_last(["enemy {other}", "enemy north bridge", "enemy north gate"], 7) == "…north g"
-}
-
-test "a phrase that has what's left doesn't keep it whole from the later side, or out of play" {
-  expect at_first_prompt(["a north bridge", "a north gate", "a far north gate"], 7) == "…north g"
-
-  bytes = packed(["a north bridge", "a north gate", "b north bridge", "b north gate"])
-  var player = Picker.new(Tree.open(bytes))
-  expect player.press(each(:earlier, :later)) == :moved
-  expect shown(player.fitted_label(7)) == "…north g"
+test "a label stays whole if only punctuation would be left" {
+  expect before_last(["ready now", "ready ?"], 1) == "ready ? (too wide)"
 }
 
 test "the end of a whole phrase is only mistaken for the end of another" {
@@ -228,78 +239,43 @@ test "the end of a whole phrase is only mistaken for the end of another" {
   expect before_last(["go left", "go left"], 4) == "go left (too wide)"
 }
 
-test "what's left is found whichever mark a phrase has between its words" {
-  marks = ["", " ", "-", "\u{30fb}", "~", "\u{301c}", "\u{ff5e}"]
-  (theirs, own) = (each(marks), each(marks))
-  texts: List<Text> = ["go far north{theirs}gate", "go north{own}bridge", "go north{own}gate"]
-  expect before_last(texts, 7) == "go north{own}g (too wide)"
+test "a label loses words if earlier phrases have only a part of what's left" {
+  other = each("attack", "ally north bridge", "ally north", "ally truenorth gate", "gate")
+  expect before_last(["enemy {other}", "enemy north bridge", "enemy north gate"], 7) == "…north g"
 }
 
-test "punctuation isn't enough to leave" {
-  expect before_last(["ready now", "ready ?"], 1) == "ready ? (too wide)"
+test "a label loses words if what's left is only on the later side, or out of play" {
+  expect at_first_prompt(["a north bridge", "a north gate", "a far north gate"], 7) == "…north g"
+
+  bytes = packed(["a north bridge", "a north gate", "b north bridge", "b north gate"])
+  var player = Picker.new(Tree.open(bytes))
+  expect player.press(each(:earlier, :later)) == :moved
+  expect shown(player.fitted_label(7)) == "…north g"
 }
 
-// The ends of a label that may be shown, from the longest to the shortest.
-fn ends_of(label: Str) -> List<Text> {
-  parts = label.split(' ').list()
-  var ends: List<Text> = [label]
-  for at, part in parts {
-    if part != "" and parts[..at].any(before => before != "") { ends.push(parts[at..].join(" ")) }
-  }
+// Trees that were packed elsewhere.
 
-  ends
+test "a tree's stored labels are shown and fitted, even if `build` would give others" {
+  // "say Yes" and "say Үйге", with a label that stops at a twin.
+  expect labels_in("505401020005030107d37361792059657373617920d2aed0b9d0b3d0b541eafdfa")
+    == ("say \u{4ae}", "say \u{4ae} (too wide)")
+
+  // "say hi all" and "say hi~ team", with a label that stops at a tilde.
+  expect labels_in("50540102000503010af673617920686920616c6c7361792068697e207465616d3a07cfa3")
+    == ("say hi~", "say hi~ (too wide)")
+
+  // "go to base" and "Go to camp", which differ in the case of the words that would go.
+  expect labels_in("50540102000503010af4676f20746f2062617365476f20746f2063616d70a14e4488")
+    == ("Go to c", "Go to c (too wide)")
 }
 
-// The base letters of the words of `random_texts`.
-fn as_spelled(text: Str) -> Text {
-  text.replace(" ", "").replace("?", "").replace("É", "e").replace("👍", "+")
+test "a plain list packs to known bytes, whose label can be fitted" {
+  hex = "50540102000503010af4676f20746f2062617365676f20746f2063616d70714d19c7"
+  expect codec.hex(packed(["go to base", "go to camp"])) == hex
+  expect labels_in(hex) == ("go to c", "…c")
 }
 
-// Puts spaces wherever a player sees a word of `random_texts` start.
-fn as_words(text: Str) -> Text {
-  text.replace("?", " ").replace("👍", " 👍 ").replace("<", " < ")
-}
-
-fn slowly_fitted(choice: Choice, texts: [Text], width: Width) -> FittedLabel {
-  ends = ends_of(choice.label)
-  var text = copy ends[ends.find_where(end => end.char_list().size <= width) else ends.size - 1]
-  left = as_spelled(text)
-  hidden = choice.label.first_bytes(choice.label.size - text.size)
-  if not texts[choice.first..choice.end].all(phrase => phrase.starts_with(hidden)) {
-    text = choice.label
-  }
-
-  for phrase in texts[choice.first..choice.split] {
-    for end in ends_of(as_words(phrase)).map(end => as_spelled(end)) {
-      if left == "" or end == left or (choice.is_shortened and end.starts_with(left)) {
-        text = choice.label
-      }
-    }
-  }
-
-  FittedLabel {
-    text: choice.label.last_bytes(text.size),
-    has_words_left_out: text != choice.label,
-    is_too_wide: text.char_list().size > width,
-  }
-}
-
-fn random_texts(seed: u16) -> List<Text> {
-  words = ["", "?", "e", "É", "go", "ego", "юг", "👍", "<"]
-  var rng = random.new(seed), texts = List<Text>()
-  for _ in 0..2 + rng.below(40) {
-    var text = if texts.is_empty() { "" } else { "{texts[rng.below(texts.size)]} " }
-    text = text.first_chars(rng.below(30)) + words[rng.below(words.size)]
-    for _ in 0..rng.below(3) {
-      if rng.below(4) > 0 { text.add(" ") }
-      text.add(words[rng.below(words.size)])
-    }
-
-    texts.push(text)
-  }
-
-  texts
-}
+// All the rules together.
 
 test "every choice is fitted as a slow model does it, at every width" (seed: u16) {
   texts = random_texts(seed)
@@ -318,32 +294,4 @@ test "every choice is fitted as a slow model does it, at every width" (seed: u16
 
     expect player.press(:confirm) == :send(Pick { position, text: texts[position] })
   }
-}
-
-// Gives the first prompt's label, and then that label at a width of 2.
-fn labels_in(hex: Str) -> (Text, Text) {
-  bytes = codec.from_hex(hex) else panic("that isn't hex")
-  player = Picker.new(Tree.open(bytes))
-  :choose(choice) = player.prompt() else panic("there's no choice")
-  (choice.label, shown(player.fitted_label(2)))
-}
-
-test "a tree from an older version keeps its labels, and is fitted by today's rules" {
-  // "say Yes" and "say Үйге"
-  expect labels_in("505401020005030107d37361792059657373617920d2aed0b9d0b3d0b541eafdfa")
-    == ("say \u{4ae}", "say \u{4ae} (too wide)")
-
-  // "say hi all" and "say hi~ team"
-  expect labels_in("50540102000503010af673617920686920616c6c7361792068697e207465616d3a07cfa3")
-    == ("say hi~", "say hi~ (too wide)")
-
-  // "go to base" and "Go to camp"
-  expect labels_in("50540102000503010af4676f20746f2062617365476f20746f2063616d70a14e4488")
-    == ("Go to c", "Go to c (too wide)")
-}
-
-test "a list with no new twin or wave dash is packed as the older version did it" {
-  hex = "50540102000503010af4676f20746f2062617365676f20746f2063616d70714d19c7"
-  expect codec.hex(packed(["go to base", "go to camp"])) == hex
-  expect labels_in(hex) == ("go to c", "…c")
 }
