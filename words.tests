@@ -15,7 +15,7 @@ test "every symbol and emoji in Unicode is a word of its own" {
   }
 }
 
-test "so is an emoji of several code points, or a font's own icon" {
+test "an emoji of several code points, or a font's own icon, is a word of its own" {
   for key in "0123456789#*".chars {
     expect_own_word("{key}\u{fe0f}\u{20e3}")
     expect_own_word("{key}\u{20e3}")
@@ -26,7 +26,7 @@ test "so is an emoji of several code points, or a font's own icon" {
   }
 }
 
-test "no other letter or digit in Unicode divides a word" {
+test "no letter or digit in Unicode divides a word, unless it's an emoji" {
   set_time_limit(120s)
   pictographs = Set.of(chars_with("Extended_Pictographic"))
   for char in chars_with(each("Letter", "Decimal_Number", "Letter_Number")) {
