@@ -3,6 +3,8 @@
 // A label is the start of the first phrase on the later side: just enough that no phrase on the
 // earlier side starts the same way. In a sorted list, that's a dictionary's guide word.
 
+must not panic
+
 import unicode
 import ./base_letters { base_letters_by_rule }
 import ./types { Fork }

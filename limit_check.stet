@@ -5,6 +5,8 @@
 // starts at a multiple of its size. So the limits can be met just when such blocks fit in the row,
 // in order, and it never hurts to give each phrase the first and smallest block that it may have.
 
+must not panic
+
 part proofs/blocks
 
 import ./outline { Outline, can_be_met, takes_at_least }

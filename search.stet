@@ -16,6 +16,8 @@
 //
 // proofs/knuth.stet proves the first of those, and proofs/table.stet the second.
 
+must not panic
+
 part layers, proofs/knuth, proofs/table, proofs/least_effort, proofs/layers
 
 import ./grid { Grid }
