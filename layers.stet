@@ -165,8 +165,6 @@ fn fill_row(edit cells: Grid, first: u16, next_splits: [u16], input: LayerInput)
   for at, next_split in next_splits {
     invariant splits.size == at + 1 and are_best_so_far(splits, level, first)
     invariant earliest == splits[at] and level.least_effort(first, first + at + 1) < too_much
-    invariant cells.has_room_for_rows(level.limits.size)
-      and cells.has_room_in_row(first, first + 1 + next_splits.size)
     invariant is_filled_to(cells, level, first, first + at + 1)
 
     // The best split is between those of the range without its last phrase, and without its first.

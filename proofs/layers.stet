@@ -178,9 +178,7 @@ proof fn row_has_no_fines(level: Level, first: Int, end: Int, next_end: Int) {
   require level.least_effort(first + 1, next_end) < too_much
   claim level.fines(first, end) == 0
 
-  fines_are_for_spent(level, first, end)
   if first + 3 <= next_end {
-    fines_are_for_spent(level, first + 1, next_end)
     sides_are_easier(level, first + 1, level.best_split(first + 1, next_end), next_end)
   }
 }
